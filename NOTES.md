@@ -1,0 +1,27 @@
+# Notes
+
+## Open questions about the spec
+
+1. **Where does a contact end when three units meet?** SPEC.md says that a segment closes or has both
+   ends on the tile's edge, and also that it's labeled with one pair of units. Both can't hold where
+   three or four units meet inside a tile, since each pair's contact stops there. Nearly every real
+   map has such junctions, so they aren't refused: a segment may also end at one. In a tile without
+   a junction, the rule holds just as SPEC.md words it.
+2. **Do neighboring tiles overlap?** SPEC.md doesn't say. Here they share one row or column of cells,
+   and the seam runs through the middle of those cells. If tiles only abutted, neither would see a
+   contact that lay along the seam, and a slanting contact would reach the seam at two different
+   places even in a perfect scan. With the overlap, an unmatched point always means that the two
+   scans disagree. Tiles that only abut have to be cut again with the overlap.
+
+## Rules that must always hold
+
+1. A contact never stops in the middle of a tile. A traced segment closes, or each of its ends is on
+   the tile's edge (or at a junction, as in question 1).
+2. An end is joined to at most one end across the seam.
+3. Ends are only joined if they're at the same position, with the same pair of units, the same way
+   round.
+4. No contact is broken at a seam without my being told. Ends that meet are joined, and every other
+   end on a seam is listed.
+5. Every seam is stitched exactly once, and only after both of its tiles are traced.
+6. No contact appears twice in the output, and none is left out.
+7. The same map gives the same contacts, however it's cut into tiles and whichever worker is first.
