@@ -1,0 +1,52 @@
+// Positions and directions on the scan, where x runs east and y runs south.
+
+// Both coordinates count half cells, so that every vertex of a contact is exact. The center of the
+// cell in column c and row r is at (2c, 2r).
+pub data Point { x: Int, y: Int }
+
+pub table Direction | dx: Int | dy: Int {
+  north             | 0       | -1
+  east              | 1       | 0
+  south             | 0       | 1
+  west              | -1      | 0
+}
+
+pub table turn_left(direction: Direction) -> Direction {
+  :north => :west
+  :west  => :south
+  :south => :east
+  :east  => :north
+}
+
+pub fn turn_around(direction: Direction) -> Direction { turn_left(turn_left(direction)) }
+
+pub fn turn_right(direction: Direction) -> Direction { turn_left(turn_around(direction)) }
+
+// The point that's half a cell away.
+pub fn Point.toward(self, direction: Direction) -> Point {
+  Point { x: @x + direction.dx, y: @y + direction.dy }
+}
+
+// Orders points as a page is read.
+pub fn Point.reading_order(self) -> (Int, Int) { (@y, @x) }
+
+// Extends a line that runs along the axes and diagonals. If it carries straight on, its last vertex
+// is moved, so that a line only keeps its ends and its bends.
+pub fn extend_line(edit line: List<Point>, to: Point) {
+  if line.size >= 2 {
+    last = line[line.size - 1]
+    if bearing(line[line.size - 2], last) == bearing(last, to) { _ = line.pop() }
+  }
+
+  line.push(to)
+}
+
+fn bearing(from: Point, to: Point) -> (Int, Int) {
+  ((to.x - from.x).sign(), (to.y - from.y).sign())
+}
+
+test "a line keeps only its ends and its bends" {
+  var line = List<Point>()
+  for (x, y) in [(0, 0), (2, 0), (4, 0), (5, 1), (6, 2)] { extend_line(edit line, Point { x, y }) }
+  expect line == [Point { x: 0, y: 0 }, Point { x: 4, y: 0 }, Point { x: 6, y: 2 }]
+}

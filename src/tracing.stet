@@ -1,0 +1,167 @@
+// Traces the contacts in one tile, by marching squares. A square has the centers of four cells as
+// its corners, and a contact crosses each of its sides whose two cells differ.
+import ./chains
+import ./geometry { Direction, Point, extend_line, turn_around, turn_left, turn_right }
+import ./raster { Raster, Unit }
+
+// How a segment begins or ends.
+pub type Ending = closed | edge(Direction) | junction
+
+// A segment runs with the lower code on its left, so a contact has the same direction in every
+// tile. A closed one repeats its first point.
+pub data Segment { left: Unit, right: Unit, points: List<Point>, start: Ending, end: Ending }
+
+// A contact as it passes between two neighboring cells.
+data Crossing { at: Point, heading: Direction, left: Unit, right: Unit }
+
+type Step = onward(Crossing) | off_the_tile | junction
+
+pub fn trace_segments(tile: Raster) -> List<Segment> {
+  crossings = find_crossings(tile)
+  next = crossings.map(crossing => match step_ahead(tile, crossing) {
+    :onward(following) => some(index_of(crossings, following))
+    :off_the_tile | :junction => none
+  })
+
+  chains.follow(next).map(chain => segment_along(tile, crossings, chain))
+}
+
+// Returns the crossings in reading order.
+fn find_crossings(tile: Raster) -> List<Crossing> {
+  var crossings = List<Crossing>()
+  for row in 0..tile.height {
+    for column in 1..tile.width {
+      west = tile.unit(column - 1, row)
+      east = tile.unit(column, row)
+      if west == east { continue }
+      crossings.push(crossing_between(Point { x: 2 * column - 1, y: 2 * row }, :north, west, east))
+    }
+
+    if row + 1 == tile.height { break }
+    for column in 0..tile.width {
+      north = tile.unit(column, row)
+      south = tile.unit(column, row + 1)
+      if north == south { continue }
+      crossings.push(crossing_between(Point { x: 2 * column, y: 2 * row + 1 }, :east, north, south))
+    }
+  }
+
+  crossings
+}
+
+// Turns the crossing around if that's needed to put the lower code on its left.
+fn crossing_between(at: Point, heading: Direction, left: Unit, right: Unit) -> Crossing {
+  if left < right {
+    Crossing { at, heading, left, right }
+  } else {
+    Crossing { at, heading: turn_around(heading), left: right, right: left }
+  }
+}
+
+fn index_of(crossings: [Crossing], wanted: Crossing) -> Int {
+  index = crossings.partition_point(other => other.at.reading_order() < wanted.at.reading_order())
+  if crossings.get(index) != wanted { panic("a contact leads to a crossing that wasn't found") }
+  index
+}
+
+// Follows a contact through the square that's ahead of it.
+fn step_ahead(tile: Raster, from: Crossing) -> Step {
+  proved require lies_in(tile, from)
+
+  // A contact goes on between the same two units, and only stops at the edge or at a junction.
+  claim match result {
+    :onward(to) => lies_in(tile, to) and to.left == from.left and to.right == from.right
+    :off_the_tile => is_on_edge(tile, from.at)
+    :junction => is_junction(tile, from.at.toward(from.heading))
+  }
+
+  center = from.at.toward(from.heading)
+  if not is_inside(tile, center) { return :off_the_tile }
+
+  far_side = center.toward(from.heading)
+  far_left = unit_at(tile, far_side.toward(turn_left(from.heading)))
+  far_right = unit_at(tile, far_side.toward(turn_right(from.heading)))
+
+  // Where two units meet as on a checkerboard, either turn would fit. Trying the left one first
+  // keeps the higher code in one piece.
+  heading = if far_left == from.right {
+    turn_left(from.heading)
+  } else if far_right == from.left {
+    turn_right(from.heading)
+  } else if far_left == from.left and far_right == from.right {
+    from.heading
+  } else {
+    return :junction
+  }
+
+  :onward(Crossing { ..from, at: center.toward(heading), heading })
+}
+
+fn segment_along(tile: Raster, crossings: [Crossing], chain: chains.Chain) -> Segment {
+  first = crossings[chain.items[0]]
+  last = crossings[chain.items[chain.items.size - 1]]
+  behind = turn_around(first.heading)
+  start = if chain.is_ring { Ending.closed } else { open_ending(tile, first.at, behind) }
+  end = if chain.is_ring { Ending.closed } else { open_ending(tile, last.at, last.heading) }
+
+  var points = List<Point>()
+  if start is :junction { points.push(first.at.toward(behind)) }
+  for index in chain.items { extend_line(edit points, crossings[index].at) }
+  match end {
+    :closed => extend_line(edit points, first.at)
+    :junction => extend_line(edit points, last.at.toward(last.heading))
+    :edge(_) => {}
+  }
+
+  Segment { left: first.left, right: first.right, points, start, end }
+}
+
+// Says why a segment goes no further than the crossing at `at`.
+fn open_ending(tile: Raster, at: Point, outward: Direction) -> Ending {
+  beyond = at.toward(outward)
+  if not is_inside(tile, beyond) { return :edge(outward) }
+  if not is_junction(tile, beyond) { panic("a segment stops in the middle of a tile") }
+  :junction
+}
+
+fn is_inside(tile: Raster, point: Point) -> Bool {
+  0 <= point.x <= 2 * (tile.width - 1) and 0 <= point.y <= 2 * (tile.height - 1)
+}
+
+// Whether three or four units meet in the square around `center`.
+fn is_junction(tile: Raster, center: Point) -> Bool {
+  a = unit_at(tile, center.toward(:north).toward(:west))
+  b = unit_at(tile, center.toward(:north).toward(:east))
+  c = unit_at(tile, center.toward(:south).toward(:west))
+  d = unit_at(tile, center.toward(:south).toward(:east))
+  all_differ(a, b, c) or all_differ(a, b, d) or all_differ(a, c, d) or all_differ(b, c, d)
+}
+
+fn all_differ(a: Unit, b: Unit, c: Unit) -> Bool { a != b and a != c and b != c }
+
+fn unit_at(tile: Raster, cell: Point) -> Unit { tile.unit(cell.x / 2, cell.y / 2) }
+
+// Whether the crossing is between two cells of the tile, which have the units that it says.
+spec fn lies_in(tile: Raster, crossing: Crossing) -> Bool {
+  left = turn_left(crossing.heading)
+  x = crossing.at.x
+  y = crossing.at.y
+  crossing.left != crossing.right
+    and has_cell(tile, x + left.dx, y + left.dy, crossing.left)
+    and has_cell(tile, x - left.dx, y - left.dy, crossing.right)
+}
+
+spec fn has_cell(tile: Raster, x: Int, y: Int, unit: Unit) -> Bool {
+  x % 2 == 0
+    and 0 <= x < 2 * tile.width
+    and y % 2 == 0
+    and 0 <= y < 2 * tile.height
+    and tile.unit(x / 2, y / 2) == unit
+}
+
+spec fn is_on_edge(tile: Raster, point: Point) -> Bool {
+  point.x == 0
+    or point.x == 2 * (tile.width - 1)
+    or point.y == 0
+    or point.y == 2 * (tile.height - 1)
+}
