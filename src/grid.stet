@@ -1,0 +1,120 @@
+// The grid of tiles: which file is where, and which tiles share a seam.
+import ./geometry { Direction }
+
+pub data Place { row: Int, column: Int }
+
+// The line that a tile shares with the one to its east or south. Each seam has just one such name.
+pub data Seam { near: Place, toward: Axis }
+
+pub table Axis | direction: Direction {
+  east         | :east
+  south        | :south
+}
+
+pub fn Seam.far(self) -> Place {
+  match @toward {
+    :east => Place { ..@near, column: @near.column + 1 }
+    :south => Place { ..@near, row: @near.row + 1 }
+  }
+}
+
+// `names` has each tile's file name, row by row.
+pub type Grid { pub readonly rows: Size, pub readonly columns: Size, names: List<Text> }
+  where rows >= 1, columns >= 1
+
+pub type Problem = no_tiles | bad_name(Text) | same_place(Text, Text) | missing(Place)
+
+pub Problem is Shown {
+  fn text(self) -> Text {
+    match self {
+      :no_tiles => "there are no tiles, which have names such as 0_0{extension}"
+      :bad_name(name) => "{name} isn't named ROW_COLUMN{extension}"
+      :same_place(first, second) => "{first} and {second} are the same tile"
+      :missing(place) => "the tile {place.row}_{place.column}{extension} is missing"
+    }
+  }
+}
+
+const extension = ".tile"
+
+// Lays out the tiles among a folder's files. They have to fill a rectangle that begins at 0_0.
+pub fn Grid.new(file_names: [Text]) -> Grid {
+  var found = Map<Place, Text>(), last_row = 0, last_column = 0
+  for name in file_names {
+    stem = name.strip_suffix(extension) else continue
+    place = parse_place(stem) else fail Problem.bad_name(name)
+    if found.get(place) is some(other) { fail Problem.same_place(other, name) }
+    found[place] = name
+    last_row = max(last_row, place.row)
+    last_column = max(last_column, place.column)
+  }
+
+  if found.is_empty() { fail Problem.no_tiles }
+
+  // This stops at the first gap, so a huge number in a name costs nothing.
+  var names = List<Text>()
+  for row in 0..=last_row {
+    for column in 0..=last_column {
+      place = Place { row, column }
+      names.push(found.get(place) else fail Problem.missing(place))
+    }
+  }
+
+  Grid { rows: last_row + 1, columns: last_column + 1, names }
+}
+
+fn parse_place(stem: Str) -> Place? {
+  (row, column) = stem.cut('_')
+  Place { row: try parse_index(row), column: try parse_index(try column) }
+}
+
+fn parse_index(digits: Str) -> Int? { Int.of(try digits.parse_digits(10)) }
+
+pub fn Grid.has(self, place: Place) -> Bool {
+  0 <= place.row < @rows and 0 <= place.column < @columns
+}
+
+// The tile's position in `places`.
+pub fn Grid.index_of(self, place: Place) -> Int {
+  require @has(place)
+
+  place.row * @columns + place.column
+}
+
+pub fn Grid.name_of(self, place: Place) -> Str { @names[@index_of(place)] }
+
+// Every tile's place, row by row.
+pub fn Grid.places(self) -> List<Place> {
+  List.filled_by(@rows * @columns, index => Place {
+    row: index / @columns,
+    column: index % @columns,
+  })
+}
+
+// Every seam, in the order of their near tiles.
+pub fn Grid.seams(self) -> List<Seam> {
+  @places().flat_map(place => @seams_around(place).filter(seam => seam.near == place))
+}
+
+pub fn Grid.seams_around(self, place: Place) -> List<Seam> {
+  require @has(place)
+  claim every seam: Seam {
+    if @has(seam.near) {
+      result.has(seam) == (@has(seam.far()) and (seam.near == place or seam.far() == place))
+    }
+  }
+
+  Place { row, column } = place
+  var seams = List<Seam>()
+  if row > 0 {
+    seams.push(Seam { near: Place { row: row - 1, column }, toward: :south })
+  }
+
+  if column > 0 {
+    seams.push(Seam { near: Place { row, column: column - 1 }, toward: :east })
+  }
+
+  if column + 1 < @columns { seams.push(Seam { near: place, toward: :east }) }
+  if row + 1 < @rows { seams.push(Seam { near: place, toward: :south }) }
+  seams
+}
