@@ -1,0 +1,109 @@
+// Matches the segment ends that two tiles have on the line of cells that they share.
+import ./geometry { Direction, Point }
+import ./raster { Raster, Unit }
+import ./tracing { Segment }
+
+pub type Tip = start | end
+
+// One end of one of a tile's segments. `before` is the unit to its north or west along the edge,
+// and `after` is the one to its south or east, so they compare directly with the neighbor's.
+pub data End { before: Unit, after: Unit, segment: Int, tip: Tip }
+
+// One side of a traced tile. The ends are keyed by their distance along it, in half cells.
+pub data Edge { first_unit: Unit, ends: Map<Int, End> }
+
+pub data Join { near: End, far: End }
+
+// The outcome for one seam, keyed as its edges are. So a position has at most one join.
+pub data Stitch {
+  joins: Map<Int, Join>,
+  near_unmatched: Map<Int, End>,
+  far_unmatched: Map<Int, End>,
+
+  // The two tiles' units, if each has a different one all along the seam. That's the only way for
+  // tiles to disagree without leaving an unmatched end.
+  clash: (Unit, Unit)?,
+}
+
+// Collects the ends that a tile's segments have on one of its sides.
+pub fn edge_of(tile: Raster, segments: [Segment], side: Direction) -> Edge {
+  var ends = Map<Int, End>()
+  for index, segment in segments {
+    for tip in Tip.all {
+      (ending, point) = match tip {
+        :start => (segment.start, segment.points[0])
+        :end => (segment.end, segment.points[segment.points.size - 1])
+      }
+
+      if ending != :edge(side) { continue }
+      at = distance_along(side, point)
+      if ends.has(at) { panic("two segments end at one point of an edge") }
+      before = unit_along(tile, side, at / 2)
+      ends[at] = End { before, after: unit_along(tile, side, at / 2 + 1), segment: index, tip }
+    }
+  }
+
+  Edge { first_unit: unit_along(tile, side, 0), ends }
+}
+
+table distance_along(side: Direction, point: Point) -> Int {
+  :north or :south | _ => point.x
+  :east or :west   | _ => point.y
+}
+
+fn unit_along(tile: Raster, side: Direction, cell: Int) -> Unit {
+  match side {
+    :north => tile.unit(cell, 0)
+    :south => tile.unit(cell, tile.height - 1)
+    :west => tile.unit(0, cell)
+    :east => tile.unit(tile.width - 1, cell)
+  }
+}
+
+pub fn stitch(near: Edge, far: Edge) -> Stitch {
+  // Only ends at the same position, with the same units the same way round, are joined.
+  claim every at, join in result.joins {
+    near.ends.get(at) == join.near
+      and far.ends.get(at) == join.far
+      and join.near.before == join.far.before
+      and join.near.after == join.far.after
+  }
+
+  // Ends that meet are never left apart.
+  claim every at, end in near.ends {
+    if far.ends.get(at) is some(other) and other.before == end.before and other.after == end.after {
+      result.joins.has(at)
+    }
+  }
+
+  // No end goes missing. Each is either joined or listed, and nothing else is listed.
+  claim every at: Int {
+    result.near_unmatched.get(at) == if result.joins.has(at) { none } else { near.ends.get(at) }
+  }
+
+  claim every at: Int {
+    result.far_unmatched.get(at) == if result.joins.has(at) { none } else { far.ends.get(at) }
+  }
+
+  var joins = Map<Int, Join>()
+  for at, end in near.ends {
+    other = far.ends.get(at) else continue
+    if (end.before, end.after) == (other.before, other.after) {
+      joins[at] = Join { near: end, far: other }
+    }
+  }
+
+  is_clash = near.ends.is_empty() and far.ends.is_empty() and near.first_unit != far.first_unit
+  Stitch {
+    joins,
+    near_unmatched: unmatched(near, joins),
+    far_unmatched: unmatched(far, joins),
+    clash: if is_clash { (near.first_unit, far.first_unit) } else { none },
+  }
+}
+
+fn unmatched(edge: Edge, joins: Map<Int, Join>) -> Map<Int, End> {
+  var ends = edge.ends
+  ends.retain((at, _) => not joins.has(at))
+  ends
+}
