@@ -1,22 +1,11 @@
 // The grid of tiles: which file is where, and which tiles share a seam.
-import ./geometry { Direction }
 
 pub data Place { row: Int, column: Int }
 
 // The line that a tile shares with the one to its east or south. Each seam has just one such name.
-pub data Seam { near: Place, toward: Axis }
+pub data Seam { near: Place, far: Place }
 
-pub table Axis | direction: Direction {
-  east         | :east
-  south        | :south
-}
-
-pub fn Seam.far(self) -> Place {
-  match @toward {
-    :east => Place { ..@near, column: @near.column + 1 }
-    :south => Place { ..@near, row: @near.row + 1 }
-  }
-}
+pub fn Seam.is_vertical(self) -> Bool { @near.row == @far.row }
 
 // `names` has each tile's file name, row by row.
 pub type Grid { pub readonly rows: Size, pub readonly columns: Size, names: List<Text> }
@@ -99,22 +88,20 @@ pub fn Grid.seams(self) -> List<Seam> {
 pub fn Grid.seams_around(self, place: Place) -> List<Seam> {
   require @has(place)
   claim every seam: Seam {
-    if @has(seam.near) {
-      result.has(seam) == (@has(seam.far()) and (seam.near == place or seam.far() == place))
-    }
+    result.has(seam) == (is_seam_of(self, seam) and (seam.near == place or seam.far == place))
   }
 
   Place { row, column } = place
-  var seams = List<Seam>()
-  if row > 0 {
-    seams.push(Seam { near: Place { row: row - 1, column }, toward: :south })
-  }
+  [
+    Seam { near: Place { row: row - 1, column }, far: place },
+    Seam { near: Place { row, column: column - 1 }, far: place },
+    Seam { near: place, far: Place { row, column: column + 1 } },
+    Seam { near: place, far: Place { row: row + 1, column } },
+  ].filter(seam => @has(seam.near) and @has(seam.far))
+}
 
-  if column > 0 {
-    seams.push(Seam { near: Place { row, column: column - 1 }, toward: :east })
-  }
-
-  if column + 1 < @columns { seams.push(Seam { near: place, toward: :east }) }
-  if row + 1 < @rows { seams.push(Seam { near: place, toward: :south }) }
-  seams
+pub spec fn is_seam_of(grid: Grid, seam: Seam) -> Bool {
+  down = seam.far.row - seam.near.row
+  across = seam.far.column - seam.near.column
+  grid.has(seam.near) and grid.has(seam.far) and down >= 0 and across >= 0 and down + across == 1
 }
