@@ -12,9 +12,9 @@ pub unique type SeamJob { seam: Seam, near: Frozen<Rim>, far: Frozen<Rim> } must
 pub type StitchedSeam { pub readonly seam: Seam, pub readonly stitch: Stitch }
 
 pub type Board {
-  traced: Map<Place, Frozen<Rim>> = Map(),
-  claimed: Set<Seam> = Set(),
-  stitched: List<StitchedSeam> = [],
+  pub readonly traced: Map<Place, Frozen<Rim>> = Map(),
+  pub readonly claimed: Set<Seam> = Set(),
+  pub readonly stitched: List<StitchedSeam> = [],
 }
   // No seam is claimed before both of its tiles are traced.
   claim every seam in @claimed { @traced.has(seam.near) and @traced.has(seam.far) }
