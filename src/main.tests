@@ -1,8 +1,107 @@
 // These tests run the real main on a simulated machine.
-import server/scenarios { CommandResult, run_command }
+import json
+import server/scenarios { CommandResult, check_all_or_nothing, read_file, run_command, write_file }
 
-test "prints a tile's size" with scenarios {
-  scenarios.run(main, autostart: false, files: [("0_0.tile", "1 2 3\n4 5 6\n")], () => {
-    expect run_command("0_0.tile") == CommandResult { stdout: "3 by 2\n" }
+const command = "map --out out.json"
+const header = "x,y,problem,tile,neighbor,unit_before,unit_after\n"
+
+// The map has an outlier of unit 7 on its seam, and a band of unit 2 along its south side.
+fn with_map(scene: fn()) {
+  scenarios.run(
+    main,
+    autostart: false,
+    files: [
+      ("map/0_0.tile", "1 1\n1 7\n1 1\n2 2\n"),
+      ("map/0_1.tile", "1 1\n7 1\n1 1\n2 2\n"),
+      ("map/legend.txt", "not a tile"),
+    ],
+    scene,
+  )
+}
+
+fn refusal(message: Str) -> CommandResult {
+  CommandResult { exit_code: 2, stderr: "stitch: {message}\n" }
+}
+
+test "saves the whole map's contacts" with scenarios {
+  with_map(() => {
+    expect run_command(command) == CommandResult { stdout: header }
+    expect read_file("out.json")
+      == [
+        `{"type":"FeatureCollection","features":[`,
+        `{"type":"Feature","properties":{"left":1,"right":7,"start":"closed","end":"closed"},`
+          + `"geometry":{"type":"LineString","coordinates":[[1,0.5],[1.5,1],[1,1.5],[0.5,1],[1,0.5]]}},`,
+        `{"type":"Feature","properties":{"left":1,"right":2,"start":"map_edge","end":"map_edge"},`
+          + `"geometry":{"type":"LineString","coordinates":[[0,2.5],[2,2.5]]}}`,
+        "]}\n",
+      ].join("\n")
+  })
+}
+
+test "a map with no contacts is still valid GeoJSON" with scenarios {
+  with_map(() => {
+    write_file("plain/0_0.tile", "1 1\n1 1\n")
+    expect run_command("plain -o out.json") == CommandResult { stdout: header }
+    expect read_file("out.json") == "\{\"type\":\"FeatureCollection\",\"features\":[\n]}\n"
+  })
+}
+
+test "a scanning error is listed, and the contacts are still saved" with scenarios {
+  with_map(() => {
+    write_file("map/0_1.tile", "1 1\n7 1\n1 1\n3 3\n")
+    expect run_command(command) == CommandResult {
+      exit_code: 1,
+      stdout: "{header}1,2.5,unmatched_end,0_0.tile,0_1.tile,1,2\n"
+        + "1,2.5,unmatched_end,0_1.tile,0_0.tile,1,3\n",
+      stderr: "stitch: 2 seam points couldn't be matched\n",
+    }
+
+    saved = json.parse(read_file("out.json") else panic("the contacts are saved"))
+    ends = saved.at("features").items().map(feature => feature.at("properties").at("end").text())
+    expect ends == ["closed", "unmatched", "map_edge"]
+  })
+}
+
+test "bad tiles are named, and the old contacts are kept" with scenarios {
+  (name, text, message) = each(
+    ("0_1", "1 1\n7 x\n", "0_1.tile: line 2: code 2 isn't a 64-bit whole number"),
+    ("0_1", "1 1\n7\n", "0_1.tile: line 2: expected 2 codes, but found 1"),
+    ("0_1", "", "0_1.tile: a tile needs at least 2 rows and 2 columns"),
+    ("0_1", "1 1\n7 1\n", "0_1.tile has 2 rows, but 0_0.tile has 4"),
+    ("1_0", "2 2\n2 2\n", "the tile 1_1.tile is missing"),
+    ("00_1", "", "00_1.tile and 0_1.tile are the same tile"),
+    ("north", "", "north.tile isn't named ROW_COLUMN.tile"),
+  )
+  with_map(() => {
+    write_file("out.json", "old")
+    write_file("map/{name}.tile", text)
+    expect run_command(command) == refusal(message)
+    expect read_file("out.json") == "old"
+  })
+}
+
+test "bad arguments are refused" with scenarios {
+  with_map(() => {
+    expect run_command("map").exit_code == 2
+    expect run_command("nowhere -o out.json") == refusal("\"nowhere\": no such file or folder")
+    expect run_command(". -o out.json")
+      == refusal("there are no tiles, which have names such as 0_0.tile")
+    expect run_command("map -o map/0_1.tile") == refusal("--out would overwrite the tile 0_1.tile")
+  })
+}
+
+test "says so if the contacts can't be saved" with scenarios {
+  with_map(() => {
+    expect run_command("map -o nowhere/out.json") == CommandResult {
+      exit_code: 3,
+      stderr: "stitch: the contacts weren't saved: \"nowhere/out.json\": no such file or folder\n",
+    }
+  })
+}
+
+test "whatever fails, the file of contacts is the old one or the new one" with scenarios {
+  with_map(() => {
+    write_file("out.json", "old")
+    check_all_or_nothing(command)
   })
 }
