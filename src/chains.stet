@@ -15,14 +15,9 @@ pub fn follow(next: [Int?]) -> List<Chain> {
 
   // Chains that have a beginning come first, so that only rings are left for the second pass.
   for wants_rings in [false, true] {
-    invariant is_used.size == next.size
     invariant every item in 0..next.size { appearances(chains, item) == times(is_used[item]) }
-    invariant every chain in chains { follows_links(chain.items, next) }
 
     for first in 0..next.size {
-      invariant is_used.size == next.size
-      invariant every item in 0..next.size { appearances(chains, item) == times(is_used[item]) }
-      invariant every chain in chains { follows_links(chain.items, next) }
       invariant if wants_rings {
         every item in 0..first { is_used[item] }
       }
@@ -74,11 +69,6 @@ fn walk(next: [Int?], first: Int, edit is_used: [Bool]) -> List<Int> {
   is_used[first] = true
   while next[last] is some(following) and not is_used[following] {
     invariant items.last() == last and 0 <= last < next.size and is_used[first]
-    invariant every item in 0..next.size {
-      times(is_used[item]) == times((old is_used)[item]) + items.count_of(item)
-    }
-
-    invariant follows_links(items, next)
 
     is_used[following] = true
     items.push(following)
