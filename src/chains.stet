@@ -6,6 +6,10 @@ pub data Chain { items: List<Int>, is_ring: Bool }
 // `next[item]` is the item that follows `item`, if any does. No two items may lead to the same one.
 // A ring begins at its lowest item.
 pub fn follow(next: [Int?]) -> List<Chain> {
+  require every link in next {
+    if link is some(item) { 0 <= item < next.size }
+  }
+
   // No item is doubled or left out.
   claim every item in 0..next.size { appearances(result, item) == 1 }
   claim every chain in result { follows_links(chain.items, next) }

@@ -63,11 +63,11 @@ fn contact_along(map: Mosaic, pieces: [Piece], chain: Chain) -> Contact {
   first = pieces[chain.items[0]]
   last = pieces[chain.items[chain.items.size - 1]]
   Segment { left, right, .. } = first.segment
-  if chain.is_ring or first.segment.start is :closed {
+  start = terminus(map.layout, first.place, first.segment.start)
+  if chain.is_ring or start is :closed {
     return Contact { left, right, points: from_top_left(points), start: :closed, end: :closed }
   }
 
-  start = terminus(map.layout, first.place, first.segment.start)
   Contact { left, right, points, start, end: terminus(map.layout, last.place, last.segment.end) }
 }
 
