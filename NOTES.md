@@ -25,3 +25,21 @@
 5. Every seam is stitched exactly once, and only after both of its tiles are traced.
 6. No contact appears twice in the output, and none is left out.
 7. The same map gives the same contacts, however it's cut into tiles and whichever worker is first.
+
+## Other rules that a user would notice
+
+- Contacts run halfway between cells' centers, and cut corners diagonally. They stop at the centers of
+  the map's outer cells, and only their ends and bends are written.
+- Where two units meet as on a checkerboard, the higher code stays in one piece. A unit that touches
+  itself across a corner, between two other units, also stays in one piece, and makes no junction.
+- Contacts are sorted by their first points, from north to south and then from west to east. A ring
+  begins at its first point in that order.
+- Seam points are listed seam by seam. The header is printed even if there are none.
+- Ends aren't matched approximately: one cell's shift leaves an unmatched end in each tile.
+- Every code is a unit, even one that stands for no data, such as -9999. A code has to fit in 64 bits.
+- Blank lines in a tile are skipped, and so are files whose names don't end in `.tile`. Numbers in
+  names may have leading zeros.
+- A gap in the grid, or a tile that's damaged or doesn't line up, stops the run before anything is
+  written. If several tiles are damaged, only one is named. The grid's size comes from the names, so a
+  last row or column that's wholly missing isn't noticed.
+- `--out` replaces an existing file, unless it's one of the tiles.
