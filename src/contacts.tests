@@ -1,5 +1,6 @@
 import random
-import ./samples { mosaic_of }
+import ./model { Cells }
+import ./samples { cut_at_random, misread_map, mosaic_of, random_map, text_of, texts_of }
 
 // Describes each contact, in half cells.
 fn described(tiles: [List<Text>]) -> List<Text> {
@@ -25,49 +26,6 @@ test "a contact that runs beside a seam appears once" {
 test "a contact stops at a seam where its neighbor has other units" {
   expect described([["1 1/2 2", "1 1/3 3"]])
     == ["1|2 map_edge 0,1 2,1 unmatched", "1|3 unmatched 2,1 4,1 map_edge"]
-}
-
-type Cells = List<List<Int>>
-
-// Each cell tends to copy a neighbor, which gives long contacts as well as specks and junctions.
-fn random_map(edit rng: random.Rng) -> Cells {
-  (width, height, units) = (2 + rng.below(11), 2 + rng.below(11), 2 + rng.below(3))
-  var cells = List.filled(height, List.filled(width, 0))
-  for y in 0..height {
-    for x in 0..width {
-      cells[y][x] = match rng.below(3) {
-        0 if x > 0 => cells[y][x - 1]
-        1 if y > 0 => cells[y - 1][x]
-        else => rng.below(units) - 1
-      }
-    }
-  }
-
-  cells
-}
-
-// The first and last cell of each tile along one side of the map.
-fn random_spans(edit rng: random.Rng, size: Int) -> List<(Int, Int)> {
-  var spans = List<(Int, Int)>(), first = 0
-  for last in 1..size {
-    if last < size - 1 and rng.below(3) > 0 { continue }
-    spans.push((first, last))
-    first = last
-  }
-
-  spans
-}
-
-fn text_of(cells: Cells, columns: (Int, Int), rows: (Int, Int)) -> Text {
-  cells[rows.0..rows.1 + 1]
-    .map(row => row[columns.0..columns.1 + 1].map(unit => "{unit}").join(" "))
-    .join("\n")
-}
-
-fn random_tiles(edit rng: random.Rng, cells: Cells) -> List<List<Text>> {
-  column_spans = random_spans(edit rng, cells[0].size)
-  random_spans(edit rng, cells.size)
-    .map(rows => { column_spans.map(columns => text_of(cells, columns, rows)) })
 }
 
 // A point between two neighboring cells, with the units to its north or west and its south or east.
@@ -126,7 +84,7 @@ fn may_stop(cells: Cells, at: Point, reason: Terminus) -> Bool {
 test "every contact of a map appears once, unbroken, with the right unit on each side" (seed: u64) {
   var rng = random.new(seed)
   cells = random_map(edit rng)
-  contacts = assemble(mosaic_of(random_tiles(edit rng, cells)))
+  contacts = assemble(mosaic_of(texts_of(cut_at_random(edit rng, cells))))
   expect contacts.flat_map(gaps_along).sorted() == gaps_in(cells)
   for contact in contacts {
     (first, last) = (contact.points[0], contact.points[contact.points.size - 1])
@@ -141,6 +99,20 @@ test "every contact of a map appears once, unbroken, with the right unit on each
 test "how a map is cut into tiles makes no difference" (seed: u64) {
   var rng = random.new(seed)
   cells = random_map(edit rng)
-  whole = text_of(cells, (0, cells[0].size - 1), (0, cells.size - 1))
-  expect assemble(mosaic_of(random_tiles(edit rng, cells))) == assemble(mosaic_of([[whole]]))
+  whole = text_of(cells)
+  expect assemble(mosaic_of(texts_of(cut_at_random(edit rng, cells))))
+    == assemble(mosaic_of([[whole]]))
+}
+
+test "with any scanning errors, the contacts are just those of the model" (seed: u64) {
+  scans = misread_map(seed)
+  expect assemble(mosaic_of(texts_of(scans))) == model.contacts_of(scans)
+}
+
+test "every square of up to four units is traced as the model does it" {
+  for code in 0..256 {
+    cells = List.filled_by(2, y => List.filled_by(2, x => (code >> (4 * y + 2 * x)) & 3))
+    scans: model.Scans = [[model.Scan { column: 0, row: 0, cells }]]
+    expect assemble(mosaic_of(texts_of(scans))) == model.contacts_of(scans)
+  }
 }

@@ -1,6 +1,7 @@
 import random
 import ./contacts
-import ./samples { mosaic_of }
+import ./model
+import ./samples { misread_map, mosaic_of, texts_of }
 
 // Describes each mismatch, in half cells.
 fn described(tiles: [List<Text>]) -> List<Text> {
@@ -48,4 +49,9 @@ test "with any errors, the listed ends are just where contacts are broken" (seed
 
   listed = list(map).filter(found => found.problem is :unmatched_end)
   expect listed.map(found => (found.at.x, found.at.y)).sorted() == breaks.sorted()
+}
+
+test "with any errors, the list has the model's points, tiles and units, in order" (seed: u64) {
+  scans = misread_map(seed)
+  expect list(mosaic_of(texts_of(scans))) == model.mismatches_of(scans)
 }
