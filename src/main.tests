@@ -1,6 +1,9 @@
 // These tests run the real main on a simulated machine.
 import json
 import server/scenarios { CommandResult, check_all_or_nothing, read_file, run_command, write_file }
+import ./geometry { Point }
+import ./model
+import ./samples { misread_map, text_of }
 
 const command = "map --out out.json"
 const header = "x,y,problem,tile,neighbor,unit_before,unit_after\n"
@@ -59,6 +62,45 @@ test "a scanning error is listed, and the contacts are still saved" with scenari
     saved = json.parse(read_file("out.json") else panic("the contacts are saved"))
     ends = saved.at("features").items().map(feature => feature.at("properties").at("end").text())
     expect ends == ["closed", "unmatched", "map_edge"]
+  })
+}
+
+// Writes a point as README.md does, and not by the program's own code.
+fn in_cells(point: Point) -> Text { "{F64(point.x) / 2.0},{F64(point.y) / 2.0}" }
+
+fn as_feature(contact: contacts.Contact) -> Text {
+  points = contact.points.map(point => "[{in_cells(point)}]").join(",")
+  `{"type":"Feature","properties":{"left":LEFT,"right":RIGHT,"start":"START","end":"END"},`
+      .replace("LEFT", "{contact.left}")
+      .replace("RIGHT", "{contact.right}")
+      .replace("START", contact.start.name)
+      .replace("END", contact.end.name)
+    + `"geometry":{"type":"LineString","coordinates":[POINTS]}}`.replace("POINTS", points)
+}
+
+fn as_row(found: mismatches.Mismatch) -> Text {
+  tiles = [found.tile, found.neighbor].map(place => "{place.row}_{place.column}.tile").join(",")
+  "{in_cells(found.at)},{found.problem.name},{tiles},{found.before},{found.after}\n"
+}
+
+test "with any errors, what's saved and printed is what the model says" (seed: u64) with scenarios {
+  scans = misread_map(seed)
+  features = model.contacts_of(scans).map(contact => "\n{as_feature(contact)}")
+  rows = model.mismatches_of(scans).map(as_row)
+  scenarios.run(main, autostart: false, () => {
+    for row, strip in scans {
+      for column, scan in strip { write_file("map/{row}_{column}.tile", text_of(scan.cells)) }
+    }
+
+    points = if rows.size == 1 { "1 seam point" } else { "{rows.size} seam points" }
+    expect run_command(command) == CommandResult {
+      exit_code: if rows.is_empty() { 0 } else { 1 },
+      stdout: header + rows.join(""),
+      stderr: if rows.is_empty() { "" } else { "stitch: {points} couldn't be matched\n" },
+    }
+
+    expect read_file("out.json")
+      == `{"type":"FeatureCollection","features":[` + features.join(",") + "\n]}\n"
   })
 }
 
