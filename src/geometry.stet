@@ -18,6 +18,11 @@ pub table turn_left(direction: Direction) -> Direction {
   :east  => :north
 }
 
+// With y running south, this is a quarter turn counterclockwise as seen on the scan.
+claim every direction: Direction {
+  turn_left(direction).dx == direction.dy and turn_left(direction).dy == -direction.dx
+}
+
 pub fn turn_around(direction: Direction) -> Direction { turn_left(turn_left(direction)) }
 
 pub fn turn_right(direction: Direction) -> Direction { turn_left(turn_around(direction)) }

@@ -68,12 +68,16 @@ fn index_of(crossings: [Crossing], wanted: Crossing) -> Int {
 fn step_ahead(tile: Raster, from: Crossing) -> Step {
   proved require lies_in(tile, from)
 
-  // A contact goes on between the same two units, and only stops at the edge or at a junction.
-  claim match result {
-    :onward(to) => lies_in(tile, to) and to.left == from.left and to.right == from.right
-    :off_the_tile => is_on_edge(tile, from.at)
-    :junction => is_junction(tile, from.at.toward(from.heading))
+  // A contact goes on to another side of that square, between the same two units.
+  claim every to: Crossing {
+    (result is :onward(found) and found == to) == leads_to(tile, from, to)
   }
+
+  // It stops exactly where it heads out of the tile, or into a junction.
+  claim (result is :off_the_tile)
+    == not has_square(tile, from.at.x + from.heading.dx, from.at.y + from.heading.dy)
+  claim (result is :junction)
+    == has_junction(tile, from.at.x + from.heading.dx, from.at.y + from.heading.dy)
 
   center = from.at.toward(from.heading)
   if not is_inside(tile, center) { return :off_the_tile }
@@ -159,9 +163,35 @@ spec fn has_cell(tile: Raster, x: Int, y: Int, unit: Unit) -> Bool {
     and tile.unit(x / 2, y / 2) == unit
 }
 
-spec fn is_on_edge(tile: Raster, point: Point) -> Bool {
-  point.x == 0
-    or point.x == 2 * (tile.width - 1)
-    or point.y == 0
-    or point.y == 2 * (tile.height - 1)
+// Whether a contact that enters a square at `from` leaves it at `to`. It never turns right to cut
+// between two cells of the unit on its right.
+spec fn leads_to(tile: Raster, from: Crossing, to: Crossing) -> Bool {
+  x = from.at.x + from.heading.dx
+  y = from.at.y + from.heading.dy
+  left = turn_left(from.heading)
+  lies_in(tile, to)
+    and to.left == from.left
+    and to.right == from.right
+    and to.at.x == x + to.heading.dx
+    and to.at.y == y + to.heading.dy
+    and not (turn_left(to.heading) == from.heading
+      and has_cell(tile, x + from.heading.dx + left.dx, y + from.heading.dy + left.dy, from.right))
+}
+
+// Whether the point is the center of a square of the tile's cells.
+spec fn has_square(tile: Raster, x: Int, y: Int) -> Bool {
+  x % 2 == 1 and 0 < x < 2 * (tile.width - 1) and y % 2 == 1 and 0 < y < 2 * (tile.height - 1)
+}
+
+// Whether three or four units meet at the point, and none of them touches itself across it.
+pub spec fn has_junction(tile: Raster, x: Int, y: Int) -> Bool {
+  if not has_square(tile, x, y) { return false }
+  northwest = tile.unit(x / 2, y / 2)
+  northeast = tile.unit(x / 2 + 1, y / 2)
+  southwest = tile.unit(x / 2, y / 2 + 1)
+  southeast = tile.unit(x / 2 + 1, y / 2 + 1)
+  northwest != southeast
+    and northeast != southwest
+    and (northwest != northeast or southwest != southeast)
+    and (northwest != southwest or northeast != southeast)
 }
