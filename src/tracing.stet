@@ -18,19 +18,32 @@ type Step = onward(Crossing) | off_the_tile | junction
 
 pub fn trace_segments(tile: Raster) -> List<Segment> {
   crossings = find_crossings(tile)
-  next = crossings.map(crossing => match step_ahead(tile, crossing) {
-    :onward(following) => some(index_of(crossings, following))
-    :off_the_tile | :junction => none
-  })
-
+  next = link_crossings(tile, crossings)
   chains.follow(next).map(chain => segment_along(tile, crossings, chain))
 }
 
-// Returns the crossings in reading order.
+// Returns the index of the crossing that follows each one, if any does.
+fn link_crossings(tile: Raster, crossings: [Crossing]) -> List<Int?> {
+  proved require every crossing in crossings { is_crossing(tile, crossing) }
+  claim are_linked(tile, crossings, result)
+
+  crossings.map(crossing => match step_ahead(tile, crossing) {
+    :onward(following) => some(index_of(crossings, following))
+    :off_the_tile | :junction => none
+  })
+}
+
 fn find_crossings(tile: Raster) -> List<Crossing> {
+  // There's one between each two neighboring cells that differ, and nowhere else.
+  claim every crossing: Crossing { result.has(crossing) == is_crossing(tile, crossing) }
+  claim is_in_reading_order(result)
+
   var crossings = List<Crossing>()
   for row in 0..tile.height {
     for column in 1..tile.width {
+      invariant has_all_before(tile, crossings, 2 * column - 1, 2 * row)
+        and is_in_reading_order(crossings)
+
       west = tile.unit(column - 1, row)
       east = tile.unit(column, row)
       if west == east { continue }
@@ -39,6 +52,9 @@ fn find_crossings(tile: Raster) -> List<Crossing> {
 
     if row + 1 == tile.height { break }
     for column in 0..tile.width {
+      invariant has_all_before(tile, crossings, 2 * column, 2 * row + 1)
+        and is_in_reading_order(crossings)
+
       north = tile.unit(column, row)
       south = tile.unit(column, row + 1)
       if north == south { continue }
@@ -144,6 +160,44 @@ fn is_junction(tile: Raster, center: Point) -> Bool {
 fn all_differ(a: Unit, b: Unit, c: Unit) -> Bool { a != b and a != c and b != c }
 
 fn unit_at(tile: Raster, cell: Point) -> Unit { tile.unit(cell.x / 2, cell.y / 2) }
+
+spec fn is_crossing(tile: Raster, crossing: Crossing) -> Bool {
+  lies_in(tile, crossing) and crossing.left < crossing.right
+}
+
+spec fn is_before(point: Point, x: Int, y: Int) -> Bool {
+  point.y < y or point.y == y and point.x < x
+}
+
+// No two are at the same point, so none is there twice.
+spec fn is_in_reading_order(crossings: [Crossing]) -> Bool {
+  every later in 0..crossings.size {
+    every earlier in 0..later {
+      is_before(crossings[earlier].at, crossings[later].at.x, crossings[later].at.y)
+    }
+  }
+}
+
+spec fn has_all_before(tile: Raster, crossings: [Crossing], x: Int, y: Int) -> Bool {
+  every crossing: Crossing {
+    crossings.has(crossing) == (is_crossing(tile, crossing) and is_before(crossing.at, x, y))
+  }
+}
+
+// Each link is a step of a contact, and one is only missing where the contact has to stop.
+spec fn are_linked(tile: Raster, crossings: [Crossing], next: [Int?]) -> Bool {
+  next.size == crossings.size and every index, from in crossings {
+    if next[index] is some(to) {
+      0 <= to < crossings.size and leads_to(tile, from, crossings[to])
+    } else {
+      is_dead_end(tile, from.at.x + from.heading.dx, from.at.y + from.heading.dy)
+    }
+  }
+}
+
+spec fn is_dead_end(tile: Raster, x: Int, y: Int) -> Bool {
+  not has_square(tile, x, y) or has_junction(tile, x, y)
+}
 
 // Whether the crossing is between two cells of the tile, which have the units that it says.
 spec fn lies_in(tile: Raster, crossing: Crossing) -> Bool {
