@@ -38,6 +38,9 @@ pub fn Point.reading_order(self) -> (Int, Int) { (@y, @x) }
 // Extends a line that runs along the axes and diagonals. If it carries straight on, its last vertex
 // is moved, so that a line only keeps its ends and its bends.
 pub fn extend_line(edit line: List<Point>, to: Point) {
+  claim line.last() == to and line.first() == ((old line).first() else to)
+  claim line.size >= min((old line).size + 1, 2)
+
   if line.size >= 2 {
     last = line[line.size - 1]
     if bearing(line[line.size - 2], last) == bearing(last, to) { _ = line.pop() }

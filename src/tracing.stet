@@ -1,5 +1,7 @@
 // Traces the contacts in one tile, by marching squares. A square has the centers of four cells as
 // its corners, and a contact crosses each of its sides whose two cells differ.
+part proofs/tracing
+
 import ./chains
 import ./geometry { Direction, Point, extend_line, turn_around, turn_left, turn_right }
 import ./raster { Raster, Unit }
@@ -17,9 +19,17 @@ data Crossing { at: Point, heading: Direction, left: Unit, right: Unit }
 type Step = onward(Crossing) | off_the_tile | junction
 
 pub fn trace_segments(tile: Raster) -> List<Segment> {
+  // A segment closes, or each of its ends is on the tile's edge or at a junction.
+  claim every segment in result { ends_properly(tile, segment) }
+
   crossings = find_crossings(tile)
   next = link_crossings(tile, crossings)
-  chains.follow(next).map(chain => segment_along(tile, crossings, chain))
+  paths = chains.follow(next)
+  prove every chain in paths { is_whole_path(tile, crossings, chain) } by {
+    if not chain.is_ring { begins_at_a_dead_end(tile, crossings, next, chain.items[0]) }
+  }
+
+  paths.map(chain => segment_along(tile, crossings, chain))
 }
 
 // Returns the index of the crossing that follows each one, if any does.
@@ -118,15 +128,35 @@ fn step_ahead(tile: Raster, from: Crossing) -> Step {
 }
 
 fn segment_along(tile: Raster, crossings: [Crossing], chain: chains.Chain) -> Segment {
+  proved require is_whole_path(tile, crossings, chain)
+  claim ends_properly(tile, result)
+
   first = crossings[chain.items[0]]
   last = crossings[chain.items[chain.items.size - 1]]
   behind = turn_around(first.heading)
   start = if chain.is_ring { Ending.closed } else { open_ending(tile, first.at, behind) }
   end = if chain.is_ring { Ending.closed } else { open_ending(tile, last.at, last.heading) }
 
+  prove is_crossing(tile, first) and is_crossing(tile, last)
+  prove every at in 0..chain.items.size {
+    crossings[chain.items[at]].left == first.left
+      and crossings[chain.items[at]].right == first.right
+  }
+
+  prove last.left == first.left and last.right == first.right
+  prove start is not :edge(_) or end is not :edge(_) or chain.items.size > 1
+
   var points = List<Point>()
   if start is :junction { points.push(first.at.toward(behind)) }
-  for index in chain.items { extend_line(edit points, crossings[index].at) }
+  spec beginning = if start is :junction { points[0] } else { first.at }
+  for done, index in chain.items {
+    invariant points.size >= min(done + Int(start is :junction), 2)
+    invariant points.size == 0 or points[0] == beginning
+    invariant done == 0 or points.last() == crossings[chain.items[done - 1]].at
+
+    extend_line(edit points, crossings[index].at)
+  }
+
   match end {
     :closed => extend_line(edit points, first.at)
     :junction => extend_line(edit points, last.at.toward(last.heading))
@@ -160,6 +190,43 @@ fn is_junction(tile: Raster, center: Point) -> Bool {
 fn all_differ(a: Unit, b: Unit, c: Unit) -> Bool { a != b and a != c and b != c }
 
 fn unit_at(tile: Raster, cell: Point) -> Unit { tile.unit(cell.x / 2, cell.y / 2) }
+
+pub spec fn ends_properly(tile: Raster, segment: Segment) -> Bool {
+  Segment { left, right, points, start, end } = segment
+  if points.size < 2 or left >= right { return false }
+  first = points[0]
+  last = points[points.size - 1]
+  if start is :closed or end is :closed { return start == end and first == last }
+  stops_at(tile, first, start, right, left) and stops_at(tile, last, end, left, right)
+}
+
+// `left` and `right` are the segment's units as seen from inside it, looking out at this end.
+spec fn stops_at(tile: Raster, at: Point, ending: Ending, left: Unit, right: Unit) -> Bool {
+  match ending {
+    :closed => false
+    :junction => has_junction(tile, at.x, at.y)
+    :edge(side) => lies_in(tile, Crossing { at, heading: side, left, right })
+      and not has_square(tile, at.x + side.dx, at.y + side.dy)
+  }
+}
+
+// A chain of crossings that's a ring, or that can't be made longer at either end.
+spec fn is_whole_path(tile: Raster, crossings: [Crossing], chain: chains.Chain) -> Bool {
+  items = chain.items
+  if items.size == 0 or not every item in items { 0 <= item < crossings.size } { return false }
+  first = crossings[items[0]]
+  last = crossings[items[items.size - 1]]
+  (every item in items { is_crossing(tile, crossings[item]) })
+    and (every at in 1..items.size {
+      leads_to(tile, crossings[items[at - 1]], crossings[items[at]])
+    })
+    and if chain.is_ring {
+      leads_to(tile, last, first)
+    } else {
+      is_dead_end(tile, first.at.x - first.heading.dx, first.at.y - first.heading.dy)
+        and is_dead_end(tile, last.at.x + last.heading.dx, last.at.y + last.heading.dy)
+    }
+}
 
 spec fn is_crossing(tile: Raster, crossing: Crossing) -> Bool {
   lies_in(tile, crossing) and crossing.left < crossing.right

@@ -1,0 +1,44 @@
+// Lemmas for the claims in tracing.stet.
+part of tracing
+
+// Every crossing has one before it, unless it comes from outside the tile or from a junction.
+proof fn begins_at_a_dead_end(tile: Raster, crossings: [Crossing], next: [Int?], index: Int) {
+  require every crossing: Crossing { crossings.has(crossing) == is_crossing(tile, crossing) }
+  require is_in_reading_order(crossings), are_linked(tile, crossings, next)
+  require 0 <= index < crossings.size, not chains.is_led_to(next, index)
+  claim is_dead_end(
+    tile,
+    crossings[index].at.x - crossings[index].heading.dx,
+    crossings[index].at.y - crossings[index].heading.dy,
+  )
+
+  to = crossings[index]
+  prove is_crossing(tile, to)
+  if not is_dead_end(tile, to.at.x - to.heading.dx, to.at.y - to.heading.dy) {
+    from = step_back(tile, to)
+    prove crossings.has(from)
+    if crossings.find(from) is some(at) {
+      prove next[at] is some(found) and crossings[found] == to
+      prove next[at] == index
+    }
+  }
+}
+
+// The crossing before `to`, which the code never has to look for.
+spec fn step_back(tile: Raster, to: Crossing) -> Crossing {
+  require is_crossing(tile, to)
+  require not is_dead_end(tile, to.at.x - to.heading.dx, to.at.y - to.heading.dy)
+  claim is_crossing(tile, result) and leads_to(tile, result, to)
+
+  after_left_turn = entering(to, turn_right(to.heading))
+  after_right_turn = entering(to, turn_left(to.heading))
+  if lies_in(tile, after_left_turn) { return after_left_turn }
+  if lies_in(tile, after_right_turn) { after_right_turn } else { entering(to, to.heading) }
+}
+
+spec fn entering(to: Crossing, heading: Direction) -> Crossing {
+  require 0 <= to.at.x < 1 << 60, 0 <= to.at.y < 1 << 60
+
+  at = Point { x: to.at.x - to.heading.dx - heading.dx, y: to.at.y - to.heading.dy - heading.dy }
+  Crossing { ..to, at, heading }
+}
