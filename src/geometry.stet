@@ -41,6 +41,14 @@ pub fn extend_line(edit line: List<Point>, to: Point) {
   claim line.last() == to and line.first() == ((old line).first() else to)
   claim line.size >= min((old line).size + 1, 2)
 
+  // Moving a vertex loses none of the line, and adds only the new stretch.
+  claim if is_drawable(old line) and is_in_line((old line).last() else to, to) {
+    is_drawable(line) and every point: Point {
+      passes_through(line, point)
+        == (passes_through(old line, point) or is_between((old line).last() else to, to, point))
+    }
+  }
+
   if line.size >= 2 {
     last = line[line.size - 1]
     if bearing(line[line.size - 2], last) == bearing(last, to) { _ = line.pop() }
@@ -51,6 +59,29 @@ pub fn extend_line(edit line: List<Point>, to: Point) {
 
 fn bearing(from: Point, to: Point) -> (Int, Int) {
   ((to.x - from.x).sign(), (to.y - from.y).sign())
+}
+
+// Whether the line only runs along the axes and diagonals.
+pub spec fn is_drawable(line: [Point]) -> Bool {
+  every at in 1..line.size { is_in_line(line[at - 1], line[at]) }
+}
+
+pub spec fn passes_through(line: [Point], point: Point) -> Bool {
+  any at in 0..line.size { is_between(line[max(at - 1, 0)], line[at], point) }
+}
+
+pub spec fn is_in_line(a: Point, b: Point) -> Bool {
+  a.x == b.x or a.y == b.y or a.x - b.x == a.y - b.y or a.x - b.x == b.y - a.y
+}
+
+// This includes `a` and `b`, which have to be in line.
+pub spec fn is_between(a: Point, b: Point, point: Point) -> Bool {
+  min(a.x, b.x) <= point.x <= max(a.x, b.x)
+    and min(a.y, b.y) <= point.y <= max(a.y, b.y)
+    and (a.x == b.x
+      or a.y == b.y
+      or point.x - a.x == point.y - a.y
+      or point.x - a.x == a.y - point.y)
 }
 
 test "a line keeps only its ends and its bends" {

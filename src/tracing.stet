@@ -3,7 +3,9 @@
 part proofs/tracing
 
 import ./chains
-import ./geometry { Direction, Point, extend_line, turn_around, turn_left, turn_right }
+import ./geometry {
+  Direction, Point, extend_line, is_drawable, passes_through, turn_around, turn_left, turn_right,
+}
 import ./raster { Raster, Unit }
 
 // How a segment begins or ends.
@@ -22,6 +24,16 @@ pub fn trace_segments(tile: Raster) -> List<Segment> {
   // A segment closes, or each of its ends is on the tile's edge or at a junction.
   claim every segment in result { ends_properly(tile, segment) }
 
+  // One segment passes between each two neighboring cells that differ, and has their units.
+  claim every crossing: Crossing {
+    if is_crossing(tile, crossing) {
+      result.count(segment => passes_through(segment.points, crossing.at)) == 1
+    }
+  }
+
+  // No segment passes between any other two.
+  claim every segment in result { keeps_to_its_units(tile, segment) }
+
   crossings = find_crossings(tile)
   next = link_crossings(tile, crossings)
   paths = chains.follow(next)
@@ -29,7 +41,14 @@ pub fn trace_segments(tile: Raster) -> List<Segment> {
     if not chain.is_ring { begins_at_a_dead_end(tile, crossings, next, chain.items[0]) }
   }
 
-  paths.map(chain => segment_along(tile, crossings, chain))
+  segments = paths.map(chain => segment_along(tile, crossings, chain))
+  prove every index, crossing in crossings {
+    segments.count(segment => passes_through(segment.points, crossing.at)) == 1
+  } by {
+    drawn_as_often_as_chained(tile, crossings, paths, segments, index)
+  }
+
+  segments
 }
 
 // Returns the index of the crossing that follows each one, if any does.
@@ -130,6 +149,7 @@ fn step_ahead(tile: Raster, from: Crossing) -> Step {
 fn segment_along(tile: Raster, crossings: [Crossing], chain: chains.Chain) -> Segment {
   proved require is_whole_path(tile, crossings, chain)
   claim ends_properly(tile, result)
+  claim draws(result.points, crossings, chain.items) and keeps_to_its_units(tile, result)
 
   first = crossings[chain.items[0]]
   last = crossings[chain.items[chain.items.size - 1]]
@@ -143,9 +163,6 @@ fn segment_along(tile: Raster, crossings: [Crossing], chain: chains.Chain) -> Se
       and crossings[chain.items[at]].right == first.right
   }
 
-  prove last.left == first.left and last.right == first.right
-  prove start is not :edge(_) or end is not :edge(_) or chain.items.size > 1
-
   var points = List<Point>()
   if start is :junction { points.push(first.at.toward(behind)) }
   spec beginning = if start is :junction { points[0] } else { first.at }
@@ -153,8 +170,12 @@ fn segment_along(tile: Raster, crossings: [Crossing], chain: chains.Chain) -> Se
     invariant points.size >= min(done + Int(start is :junction), 2)
     invariant points.size == 0 or points[0] == beginning
     invariant done == 0 or points.last() == crossings[chain.items[done - 1]].at
+    invariant done > 0 or points.size == Int(start is :junction)
+    invariant draws(points, crossings, chain.items[..done])
 
+    spec before = points
     extend_line(edit points, crossings[index].at)
+    proof takes_a_short_step(before.last() else first.at, crossings[index].at)
   }
 
   match end {
@@ -163,6 +184,9 @@ fn segment_along(tile: Raster, crossings: [Crossing], chain: chains.Chain) -> Se
     :edge(_) => {}
   }
 
+  proof takes_a_short_step(last.at, points[points.size - 1])
+
+  prove draws(points, crossings, chain.items)
   Segment { left: first.left, right: first.right, points, start, end }
 }
 
@@ -209,6 +233,28 @@ spec fn stops_at(tile: Raster, at: Point, ending: Ending, left: Unit, right: Uni
       and not has_square(tile, at.x + side.dx, at.y + side.dy)
   }
 }
+
+// Wherever the segment passes between two cells, they have its two units.
+pub spec fn keeps_to_its_units(tile: Raster, segment: Segment) -> Bool {
+  Segment { left, right, points, .. } = segment
+  is_drawable(points) and every at: Point {
+    if is_between_cells(at) and passes_through(points, at) {
+      any heading: Direction { lies_in(tile, Crossing { at, heading, left, right }) }
+    }
+  }
+}
+
+// Whether the line passes through the crossings that `items` lists, and between no other cells.
+spec fn draws(line: [Point], crossings: [Crossing], items: [Int]) -> Bool {
+  is_drawable(line) and every point: Point {
+    if is_between_cells(point) {
+      passes_through(line, point)
+        == any item in items { 0 <= item < crossings.size and crossings[item].at == point }
+    }
+  }
+}
+
+spec fn is_between_cells(point: Point) -> Bool { (point.x + point.y) % 2 != 0 }
 
 // A chain of crossings that's a ring, or that can't be made longer at either end.
 spec fn is_whole_path(tile: Raster, crossings: [Crossing], chain: chains.Chain) -> Bool {

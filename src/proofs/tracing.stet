@@ -42,3 +42,44 @@ spec fn entering(to: Crossing, heading: Direction) -> Crossing {
   at = Point { x: to.at.x - to.heading.dx - heading.dx, y: to.at.y - to.heading.dy - heading.dy }
   Crossing { ..to, at, heading }
 }
+
+// A step to the next half cell, or straight across a square.
+spec fn is_short_step(a: Point, b: Point) -> Bool {
+  across = max(a.x - b.x, b.x - a.x)
+  down = max(a.y - b.y, b.y - a.y)
+  across <= 1 and down <= 1 or across * down == 0 and across + down == 2 and is_between_cells(a)
+}
+
+proof fn takes_a_short_step(a: Point, b: Point) {
+  require is_short_step(a, b)
+  claim geometry.is_in_line(a, b)
+  claim every point: Point {
+    if is_between_cells(point) {
+      geometry.is_between(a, b, point) == (point == a or point == b)
+    }
+  }
+}
+
+proof fn drawn_as_often_as_chained(
+  tile: Raster,
+  crossings: [Crossing],
+  paths: [chains.Chain],
+  segments: [Segment],
+  index: Int,
+) {
+  require 0 <= index < crossings.size, is_crossing(tile, crossings[index])
+  require is_in_reading_order(crossings), segments.size == paths.size
+  require every at, chain in paths { draws(segments[at].points, crossings, chain.items) }
+  require chains.appearances(paths, index) <= 1
+  claim segments.count(segment => passes_through(segment.points, crossings[index].at))
+    == chains.appearances(paths, index)
+
+  decreases paths.size
+
+  if paths.size > 0 {
+    rest = paths.size - 1
+    prove chains.appearances(paths, index)
+      == chains.appearances(paths[..rest], index) + paths[rest].items.count_of(index)
+    drawn_as_often_as_chained(tile, crossings, paths[..rest], segments[..rest], index)
+  }
+}
