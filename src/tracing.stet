@@ -34,6 +34,9 @@ pub fn trace_segments(tile: Raster) -> List<Segment> {
   // No segment passes between any other two.
   claim every segment in result { keeps_to_its_units(tile, segment) }
 
+  // Wherever the unit changes along the tile's edge, a segment ends.
+  claim reach_the_edge(tile, result)
+
   crossings = find_crossings(tile)
   next = link_crossings(tile, crossings)
   paths = chains.follow(next)
@@ -48,6 +51,11 @@ pub fn trace_segments(tile: Raster) -> List<Segment> {
     drawn_as_often_as_chained(tile, crossings, paths, segments, index)
   }
 
+  prove every index, crossing in crossings { ends_if_on_edge(tile, segments, crossing) } by {
+    ends_where_its_chain_does(tile, crossings, paths, segments, index)
+  }
+
+  proof either_way_round(tile, segments)
   segments
 }
 
@@ -119,8 +127,7 @@ fn step_ahead(tile: Raster, from: Crossing) -> Step {
   }
 
   // It stops exactly where it heads out of the tile, or into a junction.
-  claim (result is :off_the_tile)
-    == not has_square(tile, from.at.x + from.heading.dx, from.at.y + from.heading.dy)
+  claim (result is :off_the_tile) == not has_square_ahead(tile, from)
   claim (result is :junction)
     == has_junction(tile, from.at.x + from.heading.dx, from.at.y + from.heading.dy)
 
@@ -148,7 +155,7 @@ fn step_ahead(tile: Raster, from: Crossing) -> Step {
 
 fn segment_along(tile: Raster, crossings: [Crossing], chain: chains.Chain) -> Segment {
   proved require is_whole_path(tile, crossings, chain)
-  claim ends_properly(tile, result)
+  claim ends_properly(tile, result) and has_same_ends(tile, crossings, chain, result)
   claim draws(result.points, crossings, chain.items) and keeps_to_its_units(tile, result)
 
   first = crossings[chain.items[0]]
@@ -232,6 +239,47 @@ spec fn stops_at(tile: Raster, at: Point, ending: Ending, left: Unit, right: Uni
     :edge(side) => lies_in(tile, Crossing { at, heading: side, left, right })
       and not has_square(tile, at.x + side.dx, at.y + side.dy)
   }
+}
+
+pub spec fn reach_the_edge(tile: Raster, segments: [Segment]) -> Bool {
+  every outward: Crossing {
+    Crossing { at, heading, .. } = outward
+    if lies_in(tile, outward) and not has_square_ahead(tile, outward) {
+      any segment in segments {
+        begins_on(segment, heading, at) or ends_on(segment, heading, at)
+      }
+    }
+  }
+}
+
+pub spec fn begins_on(segment: Segment, side: Direction, at: Point) -> Bool {
+  segment.start == :edge(side) and segment.points.first() == at
+}
+
+pub spec fn ends_on(segment: Segment, side: Direction, at: Point) -> Bool {
+  segment.end == :edge(side) and segment.points.last() == at
+}
+
+// If the chain is open and begins or ends on the edge, so does the segment.
+spec fn has_same_ends(
+  tile: Raster,
+  crossings: [Crossing],
+  chain: chains.Chain,
+  segment: Segment,
+) -> Bool {
+  if chain.is_ring { return true }
+  first = crossings.get(chain.items.first() else -1) else return false
+  last = crossings.get(chain.items.last() else -1) else return false
+  (has_square_behind(tile, first) or begins_on(segment, turn_around(first.heading), first.at))
+    and (has_square_ahead(tile, last) or ends_on(segment, last.heading, last.at))
+}
+
+spec fn has_square_ahead(tile: Raster, crossing: Crossing) -> Bool {
+  has_square(tile, crossing.at.x + crossing.heading.dx, crossing.at.y + crossing.heading.dy)
+}
+
+spec fn has_square_behind(tile: Raster, crossing: Crossing) -> Bool {
+  has_square(tile, crossing.at.x - crossing.heading.dx, crossing.at.y - crossing.heading.dy)
 }
 
 // Wherever the segment passes between two cells, they have its two units.

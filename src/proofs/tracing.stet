@@ -83,3 +83,68 @@ proof fn drawn_as_often_as_chained(
     drawn_as_often_as_chained(tile, crossings, paths[..rest], segments[..rest], index)
   }
 }
+
+spec fn ends_if_on_edge(tile: Raster, segments: [Segment], crossing: Crossing) -> Bool {
+  behind = turn_around(crossing.heading)
+  (has_square_behind(tile, crossing)
+      or any segment in segments { begins_on(segment, behind, crossing.at) })
+    and (has_square_ahead(tile, crossing)
+      or any segment in segments { ends_on(segment, crossing.heading, crossing.at) })
+}
+
+// No step leads in from outside the tile, or out of it, so such a crossing is at its chain's end.
+proof fn ends_where_its_chain_does(
+  tile: Raster,
+  crossings: [Crossing],
+  paths: [chains.Chain],
+  segments: [Segment],
+  index: Int,
+) {
+  require 0 <= index < crossings.size, chains.appearances(paths, index) == 1
+  require segments.size == paths.size
+  require every at, chain in paths {
+    is_whole_path(tile, crossings, chain) and has_same_ends(tile, crossings, chain, segments[at])
+  }
+
+  claim ends_if_on_edge(tile, segments, crossings[index])
+
+  if paths.find_where(chain => chain.items.has(index)) is some(at) {
+    chain = paths[at]
+    if chain.items.find(index) is some(place) {
+      last = chain.items.size - 1
+      if place > 0 or chain.is_ring {
+        steps_through_a_square(
+          tile,
+          crossings[chain.items[if place > 0 { place - 1 } else { last }]],
+          crossings[index],
+        )
+      }
+    }
+  }
+}
+
+proof fn steps_through_a_square(tile: Raster, from: Crossing, to: Crossing) {
+  require lies_in(tile, from), leads_to(tile, from, to)
+  claim has_square_ahead(tile, from) and has_square_behind(tile, to)
+}
+
+// A segment that has the higher code on its left as it leaves the tile is really coming in.
+proof fn either_way_round(tile: Raster, segments: [Segment]) {
+  require every crossing: Crossing {
+    if is_crossing(tile, crossing) { ends_if_on_edge(tile, segments, crossing) }
+  }
+
+  claim reach_the_edge(tile, segments)
+
+  prove every outward: Crossing {
+    if lies_in(tile, outward) and not has_square_ahead(tile, outward) {
+      any segment in segments {
+        begins_on(segment, outward.heading, outward.at)
+          or ends_on(segment, outward.heading, outward.at)
+      }
+    }
+  } by {
+    crossing = crossing_between(outward.at, outward.heading, outward.left, outward.right)
+    prove is_crossing(tile, crossing) and ends_if_on_edge(tile, segments, crossing)
+  }
+}
