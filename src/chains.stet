@@ -3,12 +3,13 @@
 
 pub data Chain { items: List<Int>, is_ring: Bool }
 
-// `next[item]` is the item that follows `item`, if any does. No two items may lead to the same one.
-// A ring begins at its lowest item.
+// `next[item]` is the item that follows `item`, if any does. A ring begins at its lowest item.
 pub fn follow(next: [Int?]) -> List<Chain> {
   require every link in next {
     if link is some(item) { 0 <= item < next.size }
   }
+
+  proved require never_merges(next)
 
   // No item is doubled or left out.
   claim every item in 0..next.size { appearances(result, item) == 1 }
@@ -66,7 +67,8 @@ pub spec fn is_led_to(next: [Int?], item: Int) -> Bool {
   any link in next { link == item }
 }
 
-spec fn never_merges(next: [Int?]) -> Bool {
+// No two items lead to the same one.
+pub spec fn never_merges(next: [Int?]) -> Bool {
   every a in 0..next.size {
     every b in 0..a { next[a] is none or next[a] != next[b] }
   }
@@ -97,14 +99,16 @@ spec fn times(is_used: Bool) -> Int {
 }
 
 fn find_led_to(next: [Int?]) -> List<Bool> {
-  claim result.size == next.size and never_merges(next)
+  proved require every link in next {
+    if link is some(item) { 0 <= item < next.size }
+  }
+
+  claim result.size == next.size
   claim every item in 0..next.size { result[item] == is_led_to(next, item) }
 
   var has_previous = List.filled(next.size, false)
   for link in next {
-    item = link else continue
-    if has_previous[item] { panic("two items lead to the same one") }
-    has_previous[item] = true
+    if link is some(item) { has_previous[item] = true }
   }
 
   has_previous

@@ -22,22 +22,35 @@ pub fn assemble(map: Mosaic) -> List<Contact> {
     for segment in map.survey.tiles[index].segments { pieces.push(Piece { place, segment }) }
   }
 
-  var next = List<Int?>.filled(pieces.size, none)
-  for done in map.survey.seams {
-    first_near = first_pieces[map.layout.index_of(done.seam.near)]
-    first_far = first_pieces[map.layout.index_of(done.seam.far)]
-    for _, join in done.stitch.joins {
-      (from, to) = link(join, first_near + join.near.segment, first_far + join.far.segment)
-      if next[from] is not none { panic("a segment's end is joined twice") }
-      next[from] = to
-    }
-  }
-
+  next = link_pieces(map, first_pieces, pieces.size)
   var contacts = chains.follow(next).map(chain => contact_along(map, pieces, chain))
   contacts.sort_by(
     contact => (contact.points[0].reading_order(), contact.points[1].reading_order())
   )
   contacts
+}
+
+// Returns the piece that follows each one, if any does. `first_pieces` has each tile's first.
+fn link_pieces(map: Mosaic, first_pieces: [Int], count: Size) -> List<Int?> {
+  claim chains.never_merges(result)
+
+  var next = List<Int?>.filled(count, none), has_previous = List.filled(count, false)
+  for done in map.survey.seams {
+    invariant every follower in next {
+      if follower is some(to) { 0 <= to < next.size and has_previous[to] }
+    }
+
+    first_near = first_pieces[map.layout.index_of(done.seam.near)]
+    first_far = first_pieces[map.layout.index_of(done.seam.far)]
+    for _, join in done.stitch.joins {
+      (from, to) = link(join, first_near + join.near.segment, first_far + join.far.segment)
+      if next[from] is not none or has_previous[to] { panic("a segment's end is joined twice") }
+      next[from] = to
+      has_previous[to] = true
+    }
+  }
+
+  next
 }
 
 // Returns a join's two pieces in the order that the contact passes through them.

@@ -40,6 +40,7 @@ pub fn Point.reading_order(self) -> (Int, Int) { (@y, @x) }
 pub fn extend_line(edit line: List<Point>, to: Point) {
   claim line.last() == to and line.first() == ((old line).first() else to)
   claim line.size >= min((old line).size + 1, 2)
+  claim every point in line { point == to or (old line).has(point) }
 
   // Moving a vertex loses none of the line, and adds only the new stretch.
   claim if is_drawable(old line) and is_in_line((old line).last() else to, to) {

@@ -37,8 +37,12 @@ pub fn trace_segments(tile: Raster) -> List<Segment> {
   // Wherever the unit changes along the tile's edge, a segment ends.
   claim reach_the_edge(tile, result)
 
+  // So the claims above are about every tile, and don't rest on the checks that panic.
+  claim never panics
+
   crossings = find_crossings(tile)
   next = link_crossings(tile, crossings)
+  proof contacts_never_merge(tile, crossings, next)
   paths = chains.follow(next)
   prove every chain in paths { is_whole_path(tile, crossings, chain) } by {
     if not chain.is_ring { begins_at_a_dead_end(tile, crossings, next, chain.items[0]) }
@@ -174,10 +178,10 @@ fn segment_along(tile: Raster, crossings: [Crossing], chain: chains.Chain) -> Se
   if start is :junction { points.push(first.at.toward(behind)) }
   spec beginning = if start is :junction { points[0] } else { first.at }
   for done, index in chain.items {
-    invariant points.size >= min(done + Int(start is :junction), 2)
     invariant points.size == 0 or points[0] == beginning
     invariant done == 0 or points.last() == crossings[chain.items[done - 1]].at
     invariant done > 0 or points.size == Int(start is :junction)
+    invariant every point in points { is_inside(tile, point) }
     invariant draws(points, crossings, chain.items[..done])
 
     spec before = points
@@ -199,6 +203,9 @@ fn segment_along(tile: Raster, crossings: [Crossing], chain: chains.Chain) -> Se
 
 // Says why a segment goes no further than the crossing at `at`.
 fn open_ending(tile: Raster, at: Point, outward: Direction) -> Ending {
+  proved require is_inside(tile, at) and is_dead_end(tile, at.x + outward.dx, at.y + outward.dy)
+  proved require (at.x + outward.dx) % 2 != 0 and (at.y + outward.dy) % 2 != 0
+
   beyond = at.toward(outward)
   if not is_inside(tile, beyond) { return :edge(outward) }
   if not is_junction(tile, beyond) { panic("a segment stops in the middle of a tile") }

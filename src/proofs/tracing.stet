@@ -148,3 +148,9 @@ proof fn either_way_round(tile: Raster, segments: [Segment]) {
     prove is_crossing(tile, crossing) and ends_if_on_edge(tile, segments, crossing)
   }
 }
+
+proof fn contacts_never_merge(tile: Raster, crossings: [Crossing], next: [Int?]) {
+  require every crossing in crossings { is_crossing(tile, crossing) }
+  require is_in_reading_order(crossings), are_linked(tile, crossings, next)
+  claim chains.never_merges(next)
+}
