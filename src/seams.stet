@@ -1,7 +1,7 @@
 // Matches the segment ends that two tiles have on the line of cells that they share.
 import ./geometry { Direction, Point }
 import ./raster { Raster, Unit }
-import ./tracing { Segment }
+import ./tracing { Segment, begins_on, ends_on }
 
 pub type Tip = start | end
 
@@ -27,8 +27,18 @@ pub data Stitch {
 
 // Collects the ends that a tile's segments have on one of its sides.
 pub fn edge_of(tile: Raster, segments: [Segment], side: Direction) -> Edge {
+  claim is_edge_of(result, tile, segments, side)
+
   var ends = Map<Int, End>()
   for index, segment in segments {
+    invariant every at, end in ends {
+      is_end_of(end, at, segments, side)
+        and has_units_of(end, at, tile, side)
+        and end.segment < index
+    }
+
+    invariant every earlier in 0..index { has_ends_of(ends, segments[earlier], earlier, side) }
+
     for tip in Tip.all {
       (ending, point) = match tip {
         :start => (segment.start, segment.points[0])
@@ -44,6 +54,45 @@ pub fn edge_of(tile: Raster, segments: [Segment], side: Direction) -> Edge {
   }
 
   Edge { first_unit: unit_along(tile, side, 0), ends }
+}
+
+// The edge has each end that a segment has on that side, and no others, with the tile's units.
+pub spec fn is_edge_of(edge: Edge, tile: Raster, segments: [Segment], side: Direction) -> Bool {
+  edge.first_unit == cell_along(tile, side, 0)
+    and (every index, segment in segments { has_ends_of(edge.ends, segment, index, side) })
+    and every at, end in edge.ends {
+      is_end_of(end, at, segments, side) and has_units_of(end, at, tile, side)
+    }
+}
+
+spec fn has_ends_of(ends: Map<Int, End>, segment: Segment, index: Int, side: Direction) -> Bool {
+  every tip: Tip {
+    if position_of(segment, tip, side) is some(at) {
+      ends.get(at) is some(end) and end.segment == index and end.tip == tip
+    }
+  }
+}
+
+spec fn is_end_of(end: End, at: Int, segments: [Segment], side: Direction) -> Bool {
+  segments.get(end.segment) is some(segment) and position_of(segment, end.tip, side) == at
+}
+
+spec fn has_units_of(end: End, at: Int, tile: Raster, side: Direction) -> Bool {
+  end.before == cell_along(tile, side, at / 2) and end.after == cell_along(tile, side, at / 2 + 1)
+}
+
+// How far along the side the segment has this tip, if it's on that side.
+spec fn position_of(segment: Segment, tip: Tip, side: Direction) -> Int? {
+  if (if tip is :start { segment.start } else { segment.end }) != :edge(side) { return none }
+  point = try if tip is :start { segment.points.first() } else { segment.points.last() }
+  if side.dx == 0 { point.x } else { point.y }
+}
+
+// The unit of one of the tile's outermost cells on a side, counting from the north or the west.
+pub spec fn cell_along(tile: Raster, side: Direction, cell: Int) -> Unit? {
+  column = if side.dx == 0 { cell } else if side.dx < 0 { 0 } else { tile.width - 1 }
+  row = if side.dy == 0 { cell } else if side.dy < 0 { 0 } else { tile.height - 1 }
+  if 0 <= column < tile.width and 0 <= row < tile.height { tile.unit(column, row) } else { none }
 }
 
 table distance_along(side: Direction, point: Point) -> Int {
@@ -84,6 +133,14 @@ pub fn stitch(near: Edge, far: Edge) -> Stitch {
   claim every at: Int {
     result.far_unmatched.get(at) == if result.joins.has(at) { none } else { far.ends.get(at) }
   }
+
+  // A clash is reported exactly when the tiles' units differ and neither has an end to show it.
+  claim result.clash
+    == if near.ends.size + far.ends.size > 0 or near.first_unit == far.first_unit {
+      none
+    } else {
+      some((near.first_unit, far.first_unit))
+    }
 
   var joins = Map<Int, Join>()
   for at, end in near.ends {

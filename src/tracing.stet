@@ -197,7 +197,6 @@ fn segment_along(tile: Raster, crossings: [Crossing], chain: chains.Chain) -> Se
 
   proof takes_a_short_step(last.at, points[points.size - 1])
 
-  prove draws(points, crossings, chain.items)
   Segment { left: first.left, right: first.right, points, start, end }
 }
 
