@@ -1,7 +1,9 @@
 // Matches the segment ends that two tiles have on the line of cells that they share.
-import ./geometry { Direction, Point }
+part proofs/seams
+
+import ./geometry { Direction, Point, turn_around }
 import ./raster { Raster, Unit }
-import ./tracing { Segment, begins_on, ends_on }
+import ./tracing { Segment }
 
 pub type Tip = start | end
 
@@ -27,7 +29,10 @@ pub data Stitch {
 
 // Collects the ends that a tile's segments have on one of its sides.
 pub fn edge_of(tile: Raster, segments: [Segment], side: Direction) -> Edge {
+  proved require every segment in segments { tracing.ends_properly(tile, segment) }
+  proved require tracing.reach_the_edge(tile, segments)
   claim is_edge_of(result, tile, segments, side)
+  claim shows_cells(result, tile, side) and shows_labels(result, segments, side)
 
   var ends = Map<Int, End>()
   for index, segment in segments {
@@ -53,7 +58,9 @@ pub fn edge_of(tile: Raster, segments: [Segment], side: Direction) -> Edge {
     }
   }
 
-  Edge { first_unit: unit_along(tile, side, 0), ends }
+  edge = Edge { first_unit: unit_along(tile, side, 0), ends }
+  proof shows_its_cells(edge, tile, segments, side)
+  edge
 }
 
 // The edge has each end that a segment has on that side, and no others, with the tile's units.
@@ -63,6 +70,36 @@ pub spec fn is_edge_of(edge: Edge, tile: Raster, segments: [Segment], side: Dire
     and every at, end in edge.ends {
       is_end_of(end, at, segments, side) and has_units_of(end, at, tile, side)
     }
+}
+
+// The edge has an end wherever the unit changes along the side, and nowhere else.
+pub spec fn shows_cells(edge: Edge, tile: Raster, side: Direction) -> Bool {
+  edge.first_unit == cell_along(tile, side, 0)
+    and (every at, end in edge.ends {
+      at % 2 == 1 and end.before != end.after and has_units_of(end, at, tile, side)
+    })
+    and every cell: Size {
+      if changes_after(tile, side, cell) { edge.ends.has(2 * cell + 1) }
+    }
+}
+
+spec fn changes_after(tile: Raster, side: Direction, cell: Int) -> Bool {
+  cell_along(tile, side, cell) is some(before)
+    and cell_along(tile, side, cell + 1) is some(after)
+    and before != after
+}
+
+pub spec fn shows_labels(edge: Edge, segments: [Segment], side: Direction) -> Bool {
+  every _, end in edge.ends { is_labeled_by(end, segments, side) }
+}
+
+// The end's units are its segment's, and which is first depends only on the way that it's heading.
+spec fn is_labeled_by(end: End, segments: [Segment], side: Direction) -> Bool {
+  segment = segments.get(end.segment) else return false
+  Segment { left, right, .. } = segment
+  is_left_first = (end.tip is :end) == (side is :north | :east)
+  left < right
+    and (end.before, end.after) == if is_left_first { (left, right) } else { (right, left) }
 }
 
 spec fn has_ends_of(ends: Map<Int, End>, segment: Segment, index: Int, side: Direction) -> Bool {
@@ -163,4 +200,68 @@ fn unmatched(edge: Edge, joins: Map<Int, Join>) -> Map<Int, End> {
   var ends = edge.ends
   ends.retain((at, _) => not joins.has(at))
   ends
+}
+
+// `far` is the edge that faces `near`, from the tile that's beyond `side`.
+pub proof fn no_misreading_is_missed(
+  near: Edge,
+  near_tile: Raster,
+  far: Edge,
+  far_tile: Raster,
+  side: Direction,
+) {
+  require shows_cells(near, near_tile, side), shows_cells(far, far_tile, turn_around(side))
+  require if side.dx == 0 {
+    near_tile.width == far_tile.width
+  } else {
+    near_tile.height == far_tile.height
+  }
+
+  // Nothing is reported exactly when the two tiles read each of their shared cells alike.
+  claim if stitch(near, far) returns outcome {
+    reports_nothing(outcome) == every cell: Size {
+      cell_along(near_tile, side, cell) == cell_along(far_tile, turn_around(side), cell)
+    }
+  }
+
+  if stitch(near, far) returns outcome {
+    facing = turn_around(side)
+
+    if reports_nothing(outcome) {
+      prove every at: Int { near.ends.has(at) == far.ends.has(at) }
+
+      agree_everywhere(near, near_tile, side, far, far_tile, facing)
+    } else if every cell: Size {
+      cell_along(near_tile, side, cell) == cell_along(far_tile, facing, cell)
+    } {
+      has_the_same_ends(near, near_tile, side, far, far_tile, facing)
+      has_the_same_ends(far, far_tile, facing, near, near_tile, side)
+    }
+  }
+}
+
+spec fn reports_nothing(outcome: Stitch) -> Bool {
+  outcome.near_unmatched.is_empty() and outcome.far_unmatched.is_empty() and outcome.clash is none
+}
+
+pub proof fn joins_continue_a_contact(
+  near: Edge,
+  near_segments: [Segment],
+  far: Edge,
+  far_segments: [Segment],
+  side: Direction,
+) {
+  require shows_labels(near, near_segments, side),
+    shows_labels(far, far_segments, turn_around(side))
+
+  // Joined segments have the same left and right units, and one begins where the other ends.
+  claim if stitch(near, far) returns outcome {
+    every _, join in outcome.joins {
+      near_segments.get(join.near.segment) is some(a)
+        and far_segments.get(join.far.segment) is some(b)
+        and a.left == b.left
+        and a.right == b.right
+        and join.near.tip != join.far.tip
+    }
+  }
 }

@@ -16,7 +16,7 @@ pub type Ending = closed | edge(Direction) | junction
 pub data Segment { left: Unit, right: Unit, points: List<Point>, start: Ending, end: Ending }
 
 // A contact as it passes between two neighboring cells.
-data Crossing { at: Point, heading: Direction, left: Unit, right: Unit }
+pub data Crossing { at: Point, heading: Direction, left: Unit, right: Unit }
 
 type Step = onward(Crossing) | off_the_tile | junction
 
@@ -367,7 +367,7 @@ spec fn is_dead_end(tile: Raster, x: Int, y: Int) -> Bool {
 }
 
 // Whether the crossing is between two cells of the tile, which have the units that it says.
-spec fn lies_in(tile: Raster, crossing: Crossing) -> Bool {
+pub spec fn lies_in(tile: Raster, crossing: Crossing) -> Bool {
   left = turn_left(crossing.heading)
   x = crossing.at.x
   y = crossing.at.y
