@@ -22,14 +22,25 @@ pub type Board {
   claim every method {
     every seam in (old self).claimed { @claimed.has(seam) }
   }
+  // A tile's rim is never replaced or forgotten.
+  claim every method {
+    every place, rim in (old self).traced { identical(@traced.get(place), some(rim)) }
+  }
 
-pub fn Board.new() -> Board { Board {} }
+pub fn Board.new() -> Board {
+  claim result.traced.is_empty() and result.claimed.is_empty() and result.stitched.is_empty()
+
+  Board {}
+}
 
 pub fn Board.mark_traced(edit self, place: Place, take rim: Frozen<Rim>) {
   require not @traced.has(place)
   claim every other: Place {
     @traced.has(other) == (other == place or (old @traced).has(other))
   }
+
+  claim identical(@traced.get(place), some(rim))
+  claim identical(self, Board { ..old self, traced: @traced })
 
   @traced[place] = rim
 }
@@ -40,6 +51,19 @@ pub fn Board.claim_seam(edit self, seam: Seam) -> SeamJob? {
     == (@traced.has(seam.near) and @traced.has(seam.far) and not (old @claimed).has(seam))
   claim if result is some(job) { job.seam == seam and @claimed.has(seam) }
 
+  // The job has the rims of the seam's own two tiles.
+  claim if result is some(job) {
+    identical(@traced.get(seam.near), some(job.near))
+      and identical(@traced.get(seam.far), some(job.far))
+  }
+
+  // No seam is marked as claimed without a job, since nobody could then stitch it.
+  claim every other: Seam {
+    @claimed.has(other) == ((old @claimed).has(other) or other == seam and result is not none)
+  }
+
+  claim identical(self, Board { ..old self, claimed: @claimed })
+
   near = try @traced.get(seam.near)
   far = try @traced.get(seam.far)
   if @claimed.has(seam) { return none }
@@ -49,6 +73,17 @@ pub fn Board.claim_seam(edit self, seam: Seam) -> SeamJob? {
 
 // This doesn't need the board, so workers stitch without holding its lock.
 pub fn SeamJob.run(take self) -> StitchedSeam {
+  claim result.seam == @seam
+
+  // It stitches the two sides that face each other.
+  claim if @seam.far.row == @seam.near.row and @seam.far.column > @seam.near.column {
+    identical(result.stitch, seams.stitch(@near.east, @far.west))
+  }
+
+  claim if @seam.far.column == @seam.near.column and @seam.far.row > @seam.near.row {
+    identical(result.stitch, seams.stitch(@near.south, @far.north))
+  }
+
   SeamJob { seam, near, far } = take self
   stitch = if seam.is_vertical() {
     seams.stitch(near.east, far.west)
@@ -59,7 +94,15 @@ pub fn SeamJob.run(take self) -> StitchedSeam {
   StitchedSeam { seam, stitch }
 }
 
-pub fn Board.record(edit self, take done: StitchedSeam) { @stitched.push(done) }
+pub fn Board.record(edit self, take done: StitchedSeam) {
+  claim identical(self, Board { ..old self, stitched: old @stitched + [done] })
+
+  @stitched.push(done)
+}
 
 // Hands over the stitched seams, in the order that they were finished.
-pub fn Board.take_stitched(edit self) -> List<StitchedSeam> { replace(edit @stitched, []) }
+pub fn Board.take_stitched(edit self) -> List<StitchedSeam> {
+  claim identical(result, old @stitched)
+
+  replace(edit @stitched, [])
+}
