@@ -7,7 +7,7 @@ pub data Rim { north: Edge, east: Edge, south: Edge, west: Edge }
 
 // The right to stitch one seam, with its two tiles' rims. Only the board makes one, and it can't
 // be copied or dropped.
-pub unique type SeamJob { seam: Seam, near: Frozen<Rim>, far: Frozen<Rim> } must finish
+pub unique type SeamJob { pub readonly seam: Seam, near: Frozen<Rim>, far: Frozen<Rim> } must finish
 
 pub type StitchedSeam { pub readonly seam: Seam, pub readonly stitch: Stitch }
 

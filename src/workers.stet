@@ -29,6 +29,18 @@ fn work_through<E: Copy>(
 }
 
 fn trace_and_stitch(layout: Grid, place: Place, tile: Raster) -> TracedTile {
+  // The board is given this tile's place, and the ends of the very segments that are returned.
+  claim any mark_and_claim(given, marked, rim) returned _ {
+    identical(given, layout) and marked == place and is_rim_of(rim, tile, result.segments)
+  }
+
+  claim mark_and_claim.calls.size == 1
+
+  // Each job that it's granted is run, and its outcome is recorded.
+  claim any mark_and_claim(_, _, _) returned jobs {
+    Progress.record.calls.map(call => call.args.done.seam) == jobs.map(job => job.seam)
+  }
+
   segments = tracing.trace_segments(tile)
   rim = Rim {
     north: seams.edge_of(tile, segments, :north),
@@ -37,12 +49,34 @@ fn trace_and_stitch(layout: Grid, place: Place, tile: Raster) -> TracedTile {
     west: seams.edge_of(tile, segments, :west),
   }
 
-  for job in take mark_and_claim(layout, place, Frozen.of(rim)) { Progress.record(job.run()) }
+  jobs = mark_and_claim(layout, place, Frozen.of(rim))
+  spec granted = jobs.map(job => job.seam)
+  for count, job in take jobs {
+    // Without this, the proof takes a minute.
+    invariant Progress.record.calls.map(call => call.args.done.seam) == granted[..count]
+
+    Progress.record(job.run())
+  }
+
   TracedTile { width: tile.width, height: tile.height, segments }
 }
 
 // This is one step, so no other worker ever sees a seam that's ready and has no owner.
 fn mark_and_claim(layout: Grid, place: Place, take rim: Frozen<Rim>) -> List<SeamJob> {
+  // Once the tile is marked, each of its seams is asked for. So a seam's second tile finds it
+  // ready.
+  claim Progress.mark_traced.calls.size == 1
+  claim before Progress.mark_traced(marked, given) { marked == place and identical(given, rim) }
+  claim before Progress.claim_seam(seam) {
+    Progress.mark_traced(place) returned _ and grid.is_seam_of(layout, seam)
+  }
+
+  claim every seam: grid.Seam {
+    if grid.is_seam_of(layout, seam) and (seam.near == place or seam.far == place) {
+      Progress.claim_seam(seam) called
+    }
+  }
+
   around = layout.seams_around(place)
   atomic Progress {
     Progress.mark_traced(place, rim)
@@ -59,4 +93,11 @@ fn in_grid_order(layout: Grid, take stitched: List<StitchedSeam>) -> List<Stitch
   }
 
   stitched
+}
+
+spec fn is_rim_of(rim: Rim, tile: Raster, segments: [Segment]) -> Bool {
+  seams.is_edge_of(rim.north, tile, segments, :north)
+    and seams.is_edge_of(rim.east, tile, segments, :east)
+    and seams.is_edge_of(rim.south, tile, segments, :south)
+    and seams.is_edge_of(rim.west, tile, segments, :west)
 }
