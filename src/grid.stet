@@ -74,6 +74,12 @@ pub fn Grid.name_of(self, place: Place) -> Str { @names[@index_of(place)] }
 
 // Every tile's place, row by row.
 pub fn Grid.places(self) -> List<Place> {
+  claim result.size == @rows * @columns
+  claim every index, place in result { @has(place) and @index_of(place) == index }
+  claim every place: Place {
+    if @has(place) { result.get(@index_of(place)) == place }
+  }
+
   List.filled_by(@rows * @columns, index => Place {
     row: index / @columns,
     column: index % @columns,
@@ -82,13 +88,27 @@ pub fn Grid.places(self) -> List<Place> {
 
 // Every seam, in the order of their near tiles.
 pub fn Grid.seams(self) -> List<Seam> {
-  @places().flat_map(place => @seams_around(place).filter(seam => seam.near == place))
+  claim every seam: Seam { result.count_of(seam) == Int(is_seam_of(self, seam)) }
+
+  var seams = List<Seam>()
+  for index, place in @places() {
+    invariant every seam: Seam {
+      seams.count_of(seam) == Int(is_seam_of(self, seam) and @index_of(seam.near) < index)
+    }
+
+    own = @seams_around(place).filter(seam => seam.near == place)
+
+    seams.extend(own)
+  }
+
+  seams
 }
 
 pub fn Grid.seams_around(self, place: Place) -> List<Seam> {
   require @has(place)
   claim every seam: Seam {
-    result.has(seam) == (is_seam_of(self, seam) and (seam.near == place or seam.far == place))
+    result.count_of(seam)
+      == Int(is_seam_of(self, seam) and (seam.near == place or seam.far == place))
   }
 
   Place { row, column } = place

@@ -1,4 +1,6 @@
 // Traces the tiles on all cores. Whichever worker finishes a seam's second tile stitches that seam.
+part proofs/workers
+
 import cores
 import ./board { Board, Rim, SeamJob, StitchedSeam }
 import ./grid { Grid, Place }
@@ -15,6 +17,13 @@ pub data TracedTile { width: Extent, height: Extent, segments: List<Segment> }
 pub data Survey { tiles: List<TracedTile>, seams: List<StitchedSeam> }
 
 pub fn survey<E: Copy>(layout: Grid, load: concurrent fn(Place) -> Raster fails E) -> Survey {
+  // This is checked on every call.
+  claim if succeeds {
+    every seam: grid.Seam {
+      result.seams.count(done => done.seam == seam) == Int(grid.is_seam_of(layout, seam))
+    }
+  }
+
   with Progress = Board.new() {
     tiles = work_through(layout, load)
     Survey { tiles, seams: in_grid_order(layout, Progress.take_stitched()) }

@@ -59,3 +59,11 @@ test "a tile that can't be read fails the survey, and none of its seams is stitc
 
   expect not Progress.traced.has(bad)
 }
+
+test "the replay that's proved stitches what the workers do" {
+  layout = grid_of(2, 3)
+  blank = seams.Edge { first_unit: 0, ends: Map() }
+  rim = Frozen.of(Rim { north: blank, east: blank, south: blank, west: blank })
+  stitched = stitched_in_order(layout, layout.places().reversed(), rim)
+  expect Set.of(stitched) == Set.of(survey(layout, _ => slow_tile()).seams.map(done => done.seam))
+}
