@@ -43,6 +43,15 @@ fn read_tile(folder: Path, name: Str) -> Raster {
 
 // Returns how many seam points couldn't be matched.
 fn run(folder: Path, out: Path) -> Int {
+  // No file is written until every tile has been read, and found to line up.
+  claim before io.save_or_print(_, _) { Mosaic.new returned _ }
+  claim never uses files except [files.read, io.save_or_print]
+
+  // A run only succeeds if the contacts were saved, and its count is that of the listed points.
+  claim if succeeds {
+    io.save_or_print returned _ and any mismatches.list(_) returned listed { result == listed.size }
+  }
+
   layout = find_tiles(folder, out)
   survey = workers.survey(layout, place => read_tile(folder, layout.name_of(place)))
   map = Mosaic.new(layout, survey) catch e { fail Failure.bad_input("{e}") }

@@ -23,6 +23,29 @@ pub fn list(map: Mosaic) -> List<Mismatch> {
 }
 
 fn along_seam(map: Mosaic, seam: Seam, stitch: Stitch) -> List<Mismatch> {
+  // Each unmatched end is listed, with its own units and tile, and nothing else is.
+  claim if stitch.clash is none {
+    result.size == stitch.near_unmatched.size + stitch.far_unmatched.size
+      and (every at, end in stitch.near_unmatched {
+        any found in result {
+          lists(found, end, seam.near, seam.far) and found.at == point_on(map, seam, at)
+        }
+      })
+      and every at, end in stitch.far_unmatched {
+        any found in result {
+          lists(found, end, seam.far, seam.near) and found.at == point_on(map, seam, at)
+        }
+      }
+  }
+
+  // A clash is listed once for each tile, with the unit that it has.
+  claim if stitch.clash is some((near_unit, far_unit)) {
+    result.map(found => (found.problem, found.tile, found.before)) == [
+      (Problem.different_unit, seam.near, near_unit),
+      (Problem.different_unit, seam.far, far_unit),
+    ]
+  }
+
   Seam { near, far } = seam
   if stitch.clash is some((near_unit, far_unit)) {
     at = point_on(map, seam, 0)
@@ -51,4 +74,12 @@ fn point_on(map: Mosaic, seam: Seam, distance: Int) -> Point {
   }
 
   map.on_map(seam.far, in_tile)
+}
+
+spec fn lists(found: Mismatch, end: End, tile: Place, neighbor: Place) -> Bool {
+  found.problem is :unmatched_end
+    and found.tile == tile
+    and found.neighbor == neighbor
+    and found.before == end.before
+    and found.after == end.after
 }

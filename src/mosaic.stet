@@ -23,6 +23,25 @@ pub Misfit is Shown {
 }
 
 pub fn Mosaic.new(take layout: Grid, take survey: Survey) -> Mosaic {
+  // A map is accepted exactly when its tiles line up.
+  claim succeeds == lines_up(layout, survey.tiles)
+
+  // The two tiles of a seam put its first cell at the same point of the map.
+  claim if succeeds {
+    every seam: grid.Seam {
+      if grid.is_seam_of(layout, seam) {
+        near = survey.tiles[layout.index_of(seam.near)]
+        corner = if seam.is_vertical() {
+          Point { x: 2 * (near.width - 1), y: 0 }
+        } else {
+          Point { x: 0, y: 2 * (near.height - 1) }
+        }
+
+        result.on_map(seam.near, corner) == result.on_map(seam.far, Point { x: 0, y: 0 })
+      }
+    }
+  }
+
   for place in layout.places() {
     check_fit(layout, survey, place, Place { ..place, row: 0 }, :columns)
     check_fit(layout, survey, place, Place { ..place, column: 0 }, :rows)
@@ -61,6 +80,9 @@ fn size_of(tile: TracedTile, measure: Measure) -> Int {
 
 // Each tile begins on the last cell of the one before it. The results are in half cells.
 fn starts_of(sizes: [Extent]) -> List<Int> {
+  claim result.size == sizes.size
+  claim every at in 1..sizes.size { result[at] == result[at - 1] + 2 * (sizes[at - 1] - 1) }
+
   var starts = List<Int>(), start = 0
   for size in sizes {
     starts.push(start)
@@ -68,4 +90,14 @@ fn starts_of(sizes: [Extent]) -> List<Int> {
   }
 
   starts
+}
+
+spec fn lines_up(layout: Grid, tiles: [TracedTile]) -> Bool {
+  every place: Place {
+    if layout.has(place) {
+      tiles.get(place.row * layout.columns + place.column) is some(tile)
+        and tiles.get(place.column)?.width == tile.width
+        and tiles.get(place.row * layout.columns)?.height == tile.height
+    }
+  }
 }

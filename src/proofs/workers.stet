@@ -21,10 +21,6 @@ pub fn stitched_in_order(layout: Grid, order: [Place], rim: Frozen<Rim>) -> List
     around = layout.seams_around(place)
     progress.mark_traced(place, rim)
     for asked, seam in around {
-      invariant every other: Place {
-        progress.traced.has(other) == (order[..count].has(other) or other == place)
-      }
-
       invariant every other: grid.Seam {
         stitched.count_of(other) == Int(progress.claimed.has(other))
       }
