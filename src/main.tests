@@ -104,6 +104,31 @@ test "with any errors, what's saved and printed is what the model says" (seed: u
   })
 }
 
+test "tiles are placed by number, though 10 sorts before 2 as a name" with scenarios {
+  with_map(() => {
+    for column in 0..12 {
+      write_file("strip/0_{column}.tile", "{column} {column + 1}\n".repeat(2))
+    }
+
+    expect run_command("strip -o out.json") == CommandResult { stdout: header }
+    saved = read_file("out.json") else panic("the contacts are saved")
+    expect saved.count("LineString") == 12 and saved.contains("[[10.5,1],[10.5,0]]")
+  })
+}
+
+test "the lowest and highest codes are units like any others" with scenarios {
+  (low, high) = (Int.min_value(), Int.max_value())
+  with_map(() => {
+    write_file("far/0_0.tile", "{low} {high}\n{low} {high}\n")
+    write_file("far/1_0.tile", "{high} {low}\n{high} {low}\n")
+    expect run_command("far -o out.json").stdout
+      == "{header}0.5,1,unmatched_end,0_0.tile,1_0.tile,{low},{high}\n"
+        + "0.5,1,unmatched_end,1_0.tile,0_0.tile,{high},{low}\n"
+    saved = read_file("out.json") else panic("the contacts are saved")
+    expect saved.count("\"left\":{low},\"right\":{high},") == 2
+  })
+}
+
 test "bad tiles are named, and the old contacts are kept" with scenarios {
   (name, text, message) = each(
     ("0_1", "1 1\n7 x\n", "0_1.tile: line 2: code 2 isn't a 64-bit whole number"),
@@ -129,6 +154,8 @@ test "bad arguments are refused" with scenarios {
     expect run_command(". -o out.json")
       == refusal("there are no tiles, which have names such as 0_0.tile")
     expect run_command("map -o map/0_1.tile") == refusal("--out would overwrite the tile 0_1.tile")
+    expect run_command("map -o ./map/../map/0_0.tile")
+      == refusal("--out would overwrite the tile 0_0.tile")
   })
 }
 

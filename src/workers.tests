@@ -1,5 +1,10 @@
 import sim
 import tasks
+import ./contacts
+import ./mismatches
+import ./model
+import ./mosaic { Mosaic }
+import ./samples { misread_map, text_of }
 
 with Progress = Board.new()
 
@@ -42,6 +47,19 @@ test "the result doesn't depend on which worker is first" {
   result = simulate(only: [], () => survey(layout, _ => slow_tile()))
   expect result.seams.map(done => done.seam) == layout.seams()
   expect result.seams.all(done => done.stitch.joins.size == 2)
+}
+
+test "in any order, tiles that all differ give the model's contacts and seam points" (seed: u64) {
+  scans = misread_map(seed)
+  layout = grid_of(scans.size, scans[0].size)
+  result = simulate(only: [], () => survey(layout, place => {
+    _ = tasks.sleep(1ms * Sim.below(3))
+    raster.parse(text_of(scans[place.row][place.column].cells))
+  }))
+
+  map = Mosaic.new(layout, result)
+  expect contacts.assemble(map) == model.contacts_of(scans)
+  expect mismatches.list(map) == model.mismatches_of(scans)
 }
 
 test "a tile that can't be read fails the survey, and none of its seams is stitched" {

@@ -47,3 +47,9 @@ x,y,problem,tile,neighbor,unit_before,unit_after
 600,401.5,unmatched_end,2_3.tile,2_2.tile,9,8
 600,402.5,unmatched_end,2_3.tile,2_2.tile,8,9
 END
+
+# A list that can't be printed is a failure, and not just a map with errors.
+code=0
+"$PROGRAM" tiled --out tiled.json > /dev/full 2> summary || code=$?
+[ "$code" -eq 3 ]
+grep -q 'the list of seam points is incomplete' summary
