@@ -1,4 +1,5 @@
 // Joins the tiles' segments into the whole map's contacts, as the stitched seams say.
+import ./board { StitchedSeam }
 import ./chains { Chain }
 import ./geometry { Point, extend_line }
 import ./grid { Grid, Place }
@@ -34,8 +35,15 @@ pub fn assemble(map: Mosaic) -> List<Contact> {
 fn link_pieces(map: Mosaic, first_pieces: [Int], count: Size) -> List<Int?> {
   claim chains.never_merges(result)
 
+  // Each join links its two pieces, and there are no other links.
+  claim every done in map.survey.seams { has_links_of(result, done, map.layout, first_pieces) }
+  claim result.count(follower => follower is not none)
+    == map.survey.seams.sum(done => done.stitch.joins.size)
+
   var next = List<Int?>.filled(count, none), has_previous = List.filled(count, false)
-  for done in map.survey.seams {
+  for index, done in map.survey.seams {
+    invariant next.count(follower => follower is not none)
+      == map.survey.seams[..index].sum(earlier => earlier.stitch.joins.size)
     invariant every follower in next {
       if follower is some(to) { 0 <= to < next.size and has_previous[to] }
     }
@@ -43,6 +51,9 @@ fn link_pieces(map: Mosaic, first_pieces: [Int], count: Size) -> List<Int?> {
     first_near = first_pieces[map.layout.index_of(done.seam.near)]
     first_far = first_pieces[map.layout.index_of(done.seam.far)]
     for _, join in done.stitch.joins {
+      invariant next.count(follower => follower is not none) + _rest.size()
+        == map.survey.seams[..index + 1].sum(earlier => earlier.stitch.joins.size)
+
       (from, to) = link(join, first_near + join.near.segment, first_far + join.far.segment)
       if next[from] is not none or has_previous[to] { panic("a segment's end is joined twice") }
       next[from] = to
@@ -51,6 +62,21 @@ fn link_pieces(map: Mosaic, first_pieces: [Int], count: Size) -> List<Int?> {
   }
 
   next
+}
+
+spec fn has_links_of(next: [Int?], done: StitchedSeam, layout: Grid, first_pieces: [Int]) -> Bool {
+  if not layout.has(done.seam.near) or not layout.has(done.seam.far) { return false }
+  first_near = first_pieces.get(layout.index_of(done.seam.near)) else return false
+  first_far = first_pieces.get(layout.index_of(done.seam.far)) else return false
+  every _, join in done.stitch.joins { has_link_of(next, join, first_near, first_far) }
+}
+
+// The piece that ends at the join leads to the one that starts there.
+spec fn has_link_of(next: [Int?], join: Join, first_near: Int, first_far: Int) -> Bool {
+  near = first_near + join.near.segment
+  far = first_far + join.far.segment
+  (from, to) = if join.near.tip is :end { (near, far) } else { (far, near) }
+  0 <= from < next.size and next[from] is some(found) and found == to
 }
 
 // Returns a join's two pieces in the order that the contact passes through them.

@@ -38,6 +38,9 @@ fn work_through<E: Copy>(
 }
 
 fn trace_and_stitch(layout: Grid, place: Place, tile: Raster) -> TracedTile {
+  claim result.width == tile.width and result.height == tile.height
+  claim result.segments == tracing.trace_segments(tile)
+
   // The board is given this tile's place, and the ends of the very segments that are returned.
   claim any mark_and_claim(given, marked, rim) returned _ {
     identical(given, layout) and marked == place and is_rim_of(rim, tile, result.segments)
