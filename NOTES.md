@@ -32,9 +32,10 @@
   the map's outer cells, and only their ends and bends are written.
 - Where two units meet as on a checkerboard, the higher code stays in one piece. A unit that touches
   itself across a corner, between two other units, also stays in one piece, and makes no junction.
-- Contacts are sorted by their first points, from north to south and then from west to east. A ring
-  begins at its first point in that order.
-- Seam points are listed seam by seam. The header is printed even if there are none.
+- Contacts are sorted by their first points, from north to south and then from west to east. Ties
+  go by their second points. A ring begins at its first point in that order.
+- Seam points are listed seam by seam, and along each from the north or the west. At one point, the
+  north or west tile's comes first. The header is printed even if there are none.
 - Ends aren't matched approximately: one cell's shift leaves an unmatched end in each tile.
 - Every code is a unit, even one that stands for no data, such as -9999. A code has to fit in 64 bits.
 - Blank lines in a tile are skipped, and so are files whose names don't end in `.tile`. Numbers in

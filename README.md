@@ -45,28 +45,58 @@ Each listed point says what `tile` has there and `neighbor` doesn't:
 
 ## How sure it is
 
-Proved:
+Proved, for tracing any tile:
 
-- Stitching a seam joins two ends exactly when they have the same position and the same units, the
-  same way round. An end is joined to at most one other, and every other end is returned as
-  unmatched. Collecting a tile's ends, and printing the list, are only tested.
-- A worker's request for a seam is granted exactly when both tiles are traced and nobody has been
-  granted it before.
-- Each step of tracing stays between the same two units, and only stops at the tile's edge or at a
-  junction.
-- The routine that strings crossings into segments, and segments into contacts, uses each exactly
-  once. Giving it the right links, and turning its chains into lines, are only tested.
+- Exactly one segment passes between each two neighboring cells that differ, and it has their two
+  units. No segment passes between cells that are alike.
+- A segment closes, or each of its ends is on the tile's edge or at a junction. Tracing never panics.
+- Each step goes to another side of the square of four cells that's ahead, and on a checkerboard it
+  keeps the higher code in one piece.
 
-Checked on every run: every seam was stitched exactly once, and no segment stops in the middle of a
-tile, apart from at a junction.
+Proved, for stitching any seam:
+
+- The ends that are collected from a tile's side are just those that its segments have there, which
+  is wherever the unit changes. A seam's job has its own two tiles' ends, and stitches the sides that
+  face each other.
+- Two ends are joined exactly when they have the same position and the same units, the same way
+  round. An end is joined to at most one other, and joined segments have the same left and right.
+- Every other end goes on the seam's list, with its tile and its units. That list is empty exactly
+  when the two tiles read all of their shared cells alike.
+
+Proved, for the workers:
+
+- A request for a seam is granted exactly when both tiles are traced and nobody has been granted it
+  before, and it claims no other seam.
+- A worker marks its tile as traced, asks for each of that tile's seams, and records each job's
+  outcome.
+- With the tiles in any order, those steps stitch a seam exactly once if both of its tiles are traced,
+  and otherwise never. That's proved of a replay of the steps on one thread, in
+  src/proofs/workers.stet. That the real threads behave like the replay is only tested.
+
+Proved, for the whole map:
+
+- Tiles are refused as not lining up exactly when their sizes don't fit, and a seam's two tiles put
+  its first cell at the same point. No file is written before that test has passed.
+- Segments are linked just as the joins say. Following the links uses each segment exactly once, never
+  stops short, and finds a ring exactly where there is one.
+
+Apart from those about tracing, the proofs say nothing of a run that panics.
+
+Checked on every run: every seam was stitched exactly once, no two segments end at one point of a
+tile's edge, and no end is joined twice.
 
 Only tested:
 
-- On random maps, every contact appears once and unbroken, with the right unit on each side, and the
-  result is the same however the map is cut. With random scanning errors, the listed ends are just
-  where contacts are broken.
-- With the workers in many simulated orders, no seam is ever stitched twice or early.
-- The file formats, and that a crash or a full disk leaves the old file of contacts or the new one.
+- Numbering the map's segments, and turning the linked ones into contacts: their points, labels, order
+  and reasons for stopping. So for the saved file as a whole, it's tested and not proved that each
+  contact appears once and unbroken, with the right unit on each side.
+- Where a listed point is on the map, and gathering the seams' lists into one.
+- Reading the tiles and their names, writing GeoJSON and CSV, and the exit codes.
+- That the result is the same however the map is cut, and in many simulated orders of the workers.
+- That a crash or a full disk leaves the old file of contacts or the new one.
+
+The tests compare the saved file, the printed list and the exit code with a slow, plain model
+(src/model.tests), on random maps with scanning errors.
 
 On four cores, a map of 64 million cells with 159 contacts took 0.3 s and 25 MB. Memory grows with
 the contacts: 4 million cells of pure noise, which have 3 million, took 3 s and 1 GB.
