@@ -43,4 +43,5 @@
 - A gap in the grid, or a tile that's damaged or doesn't line up, stops the run before anything is
   written. If several tiles are damaged, only one is named. The grid's size comes from the names, so a
   last row or column that's wholly missing isn't noticed.
-- `--out` replaces an existing file, unless it's one of the tiles.
+- `--out` replaces an existing file, unless it's one of the tiles or the file that the list is
+  printed to. A pipe or a terminal may take both, and gets the contacts first.

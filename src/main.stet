@@ -36,6 +36,19 @@ fn find_tiles(folder: Path, out: Path) -> Grid {
   layout
 }
 
+// Saving replaces a regular file, so a list that's printed to the same one would be lost.
+fn check_apart_from_list(out: Path) {
+  is_shared = (io.stat(out) is some(file)
+      and file.kind is :file
+      and io.is_same_file(out, "/dev/stdout")) catch e {
+    fail Failure.write_failed("the contacts weren't saved: {e}")
+  }
+
+  if is_shared {
+    fail Failure.bad_input("--out is the file that the seam points are printed to")
+  }
+}
+
 fn read_tile(folder: Path, name: Str) -> Raster {
   text = io.read("{folder}/{name}") catch e { fail Failure.bad_input("{e}") }
   raster.parse(text) catch e { fail Failure.bad_input("{name}: {e}") }
@@ -53,6 +66,7 @@ fn run(folder: Path, out: Path) -> Int {
   }
 
   layout = find_tiles(folder, out)
+  check_apart_from_list(out)
   survey = workers.survey(layout, place => read_tile(folder, layout.name_of(place)))
   map = Mosaic.new(layout, survey) catch e { fail Failure.bad_input("{e}") }
 
