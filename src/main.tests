@@ -168,6 +168,17 @@ test "says so if the contacts can't be saved" with scenarios {
   })
 }
 
+test "a folder that's closed to the user is a failure to save, and not bad input" with scenarios {
+  with_map(() => {
+    write_file("private/out.json", "old")
+    scenarios.main_host().edit_disk(disk => { disk.denied = ["private/out.json"] })
+    expect run_command("map -o private/out.json") == CommandResult {
+      exit_code: 3,
+      stderr: "stitch: the contacts weren't saved: \"private/out.json\": access is denied\n",
+    }
+  })
+}
+
 test "whatever fails, the file of contacts is the old one or the new one" with scenarios {
   with_map(() => {
     write_file("out.json", "old")
