@@ -159,22 +159,26 @@ test "bad arguments are refused" with scenarios {
   })
 }
 
-test "says so if the contacts can't be saved" with scenarios {
-  with_map(() => {
-    expect run_command("map -o nowhere/out.json") == CommandResult {
-      exit_code: 3,
-      stderr: "stitch: the contacts weren't saved: \"nowhere/out.json\": no such file or folder\n",
-    }
-  })
-}
-
-test "a folder that's closed to the user is a failure to save, and not bad input" with scenarios {
+test "whatever keeps the contacts from being saved, it says so and exits with 3" with scenarios {
+  (out, reason) = each(
+    ("nowhere/out.json", "no such file or folder"),
+    ("private/out.json", "access is denied"),
+    ("private/new.json", "access is denied"),
+    ("map", "it's a folder"),
+    ("map/legend.txt/out.json", "it isn't a folder"),
+    ("n".repeat(300), "the path or the operation is invalid"),
+    ("out.json", "the disk is full"),
+  )
   with_map(() => {
     write_file("private/out.json", "old")
-    scenarios.main_host().edit_disk(disk => { disk.denied = ["private/out.json"] })
-    expect run_command("map -o private/out.json") == CommandResult {
+    scenarios.main_host().edit_disk(disk => {
+      disk.denied = ["private/out.json", "private/new.json"]
+      if out == "out.json" { disk.free_bytes = 0 }
+    })
+
+    expect run_command("map -o {out}") == CommandResult {
       exit_code: 3,
-      stderr: "stitch: the contacts weren't saved: \"private/out.json\": access is denied\n",
+      stderr: "stitch: the contacts weren't saved: \"{out}\": {reason}\n",
     }
   })
 }
