@@ -23,30 +23,33 @@ Options is cli.Cli { tiles as "TILES", out as "-o --out FILE" }
 // The ways that a run can fail. Each one holds the message for the user.
 type Failure = bad_input(Text) | write_failed(Text)
 
-fn find_tiles(folder: Path, out: Path) -> Grid {
-  layout = Grid.new(io.list_names(folder)) catch e { fail Failure.bad_input("{e}") }
+fn not_saved(problem: io.Error) -> Failure {
+  :write_failed("the contacts weren't saved: {problem}")
+}
+
+// Refuses to save over a file that the run itself needs: a tile, or the one that gets the list.
+fn check_out(out: Path, folder: Path, layout: Grid) {
+  found = io.stat(out) catch e { fail not_saved(e) }
+  existing = found else return
+
   for place in layout.places() {
     name = layout.name_of(place)
-    is_tile = io.is_same_file("{folder}/{name}", out) catch e { fail Failure.bad_input("{e}") }
+    is_tile = leads_to("{folder}/{name}", existing) catch e { fail Failure.bad_input("{e}") }
     if is_tile {
       fail Failure.bad_input("--out would overwrite the tile {name}")
     }
   }
 
-  layout
-}
-
-// Saving replaces a regular file, so a list that's printed to the same one would be lost.
-fn check_apart_from_list(out: Path) {
-  is_shared = (io.stat(out) is some(file)
-      and file.kind is :file
-      and io.is_same_file(out, "/dev/stdout")) catch e {
-    fail Failure.write_failed("the contacts weren't saved: {e}")
-  }
-
-  if is_shared {
+  // A pipe or a device isn't replaced, so it can take both the contacts and the list.
+  if existing.kind is not :file { return }
+  gets_list = leads_to("/dev/stdout", existing) catch e { fail not_saved(e) }
+  if gets_list {
     fail Failure.bad_input("--out is the file that the seam points are printed to")
   }
+}
+
+fn leads_to(path: Path, file: io.Stat) -> Bool {
+  io.stat(path) is some(found) and found.is_same_file(file)
 }
 
 fn read_tile(folder: Path, name: Str) -> Raster {
@@ -65,13 +68,13 @@ fn run(folder: Path, out: Path) -> Int {
     io.save_or_print returned _ and any mismatches.list(_) returned listed { result == listed.size }
   }
 
-  layout = find_tiles(folder, out)
-  check_apart_from_list(out)
+  layout = Grid.new(io.list_names(folder)) catch e { fail Failure.bad_input("{e}") }
+  check_out(out, folder, layout)
   survey = workers.survey(layout, place => read_tile(folder, layout.name_of(place)))
   map = Mosaic.new(layout, survey) catch e { fail Failure.bad_input("{e}") }
 
   io.save_or_print(out, add => output.write_contacts(contacts.assemble(map), add)) catch e {
-    fail Failure.write_failed("the contacts weren't saved: {e}")
+    fail not_saved(e)
   }
 
   unmatched = mismatches.list(map)
