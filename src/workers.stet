@@ -89,6 +89,11 @@ fn mark_and_claim(layout: Grid, place: Place, take rim: Frozen<Rim>) -> List<Sea
     }
   }
 
+  // Each job that the board grants is handed on to be run, since no other worker can get it.
+  claim every Progress.claim_seam(_) returned granted {
+    if granted is some(job) { result.any(kept => kept.seam == job.seam) }
+  }
+
   around = layout.seams_around(place)
   atomic Progress {
     Progress.mark_traced(place, rim)
