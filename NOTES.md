@@ -11,7 +11,23 @@
    and the seam runs through the middle of those cells. If tiles only abutted, neither would see a
    contact that lay along the seam, and a slanting contact would reach the seam at two different
    places even in a perfect scan. With the overlap, an unmatched point always means that the two
-   scans disagree. Tiles that only abut have to be cut again with the overlap.
+   scans disagree. Tiles that only abut have to be cut again with the overlap. They aren't
+   recognized: if their facing cells happen to agree, the run exits with 0, and the map comes out one
+   cell short at each seam.
+3. **Should the map's size be stated, so that an incomplete map is refused?** SPEC.md doesn't say.
+   Here it comes from the files alone, so these give a smaller or wrong map, and exit with 0:
+   - The last row or column of tiles is wholly missing, or has names such as `0_1.TILE`.
+   - In a map that's one tile wide, the last tile is cut short at the end of a line.
+   - The southeast tile is cut short inside its last code, so that 12 is read as 1.
+
+   A required size would catch the first two. A required newline at a tile's end would catch the
+   third, but would refuse whole tiles that are accepted now.
+4. **May a tile be a link to a scan in another folder?** Here it's refused, with "access is denied",
+   since the program may only read the folder that it's given. Allowing it would save copying scans
+   just to name them, but would let a folder from someone else lead to any file.
+5. **Should hidden files be skipped?** Here any name that ends in `.tile` and isn't `ROW_COLUMN.tile`
+   stops the run, so that a misnamed tile isn't left out. That includes the `._0_0.tile` that a Mac
+   leaves on a shared disk, which then has to be removed.
 
 ## Rules that must always hold
 
@@ -41,7 +57,8 @@
 - Blank lines in a tile are skipped, and so are files whose names don't end in `.tile`. Numbers in
   names may have leading zeros.
 - A gap in the grid, or a tile that's damaged or doesn't line up, stops the run before anything is
-  written. If several tiles are damaged, only one is named. The grid's size comes from the names, so a
-  last row or column that's wholly missing isn't noticed.
+  written. If several tiles are damaged, only one is named. Question 3 has the cases that aren't
+  noticed.
 - `--out` replaces an existing file, unless it's one of the tiles or the file that the list is
   printed to. A pipe or a terminal may take both, and gets the contacts first.
+- An interrupted save can leave a hidden file beside `--out`, which the next save there removes.

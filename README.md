@@ -48,7 +48,8 @@ Each listed point says what `tile` has there and `neighbor` doesn't:
 Proved, for tracing any tile:
 
 - Exactly one segment passes between each two neighboring cells that differ, and it has their two
-  units. No segment passes between cells that are alike.
+  units. No segment passes between cells that are alike. That it passes there just once, and with
+  each unit on the proper side, is only tested.
 - A segment closes, or each of its ends is on the tile's edge or at a junction. Tracing never panics.
 - Each step goes to another side of the square of four cells that's ahead, and on a checkerboard it
   keeps the higher code in one piece.
@@ -87,11 +88,13 @@ tile's edge, and no end is joined twice.
 
 Only tested:
 
+- That each tile is traced from its own file, and that its segments and size are kept in its place.
 - Numbering the map's segments, and turning the linked ones into contacts: their points, labels, order
   and reasons for stopping. So for the saved file as a whole, it's tested and not proved that each
   contact appears once and unbroken, with the right unit on each side.
 - Where a listed point is on the map, and gathering the seams' lists into one.
 - Reading the tiles and their names, writing GeoJSON and CSV, and the exit codes.
+- That `--out` never replaces a tile, or the file that the list is printed to.
 - That the result is the same however the map is cut, and in many simulated orders of the workers.
 - That a crash or a full disk leaves the old file of contacts or the new one.
 
