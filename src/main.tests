@@ -116,6 +116,31 @@ test "tiles are placed by number, though 10 sorts before 2 as a name" with scena
   })
 }
 
+test "a tile whose name ends in capitals is stitched, and listed by that name" with scenarios {
+  with_map(() => {
+    write_file("pair/0_0.tile", "1 1 1\n2 2 2\n")
+    write_file("pair/0_1.TILE", "1 1 1\n3 3 3\n")
+    expect run_command("pair --out out.json") == CommandResult {
+      exit_code: 1,
+      stdout: "{header}2,0.5,unmatched_end,0_0.tile,0_1.TILE,1,2\n"
+        + "2,0.5,unmatched_end,0_1.TILE,0_0.tile,1,3\n",
+      stderr: "stitch: 2 seam points couldn't be matched\n",
+    }
+
+    saved = read_file("out.json") else panic("the contacts are saved")
+    expect saved.contains("[[0,0.5],[2,0.5]]") and saved.contains("[[2,0.5],[4,0.5]]")
+  })
+}
+
+test "--out doesn't replace a tile whose name ends in capitals" with scenarios {
+  with_map(() => {
+    tile = "1 1\n1 1\n1 1\n2 2\n"
+    write_file("map/0_2.TILE", tile)
+    expect run_command("map -o map/0_2.TILE") == refusal("--out would overwrite the tile 0_2.TILE")
+    expect read_file("map/0_2.TILE") == tile
+  })
+}
+
 test "the lowest and highest codes are units like any others" with scenarios {
   (low, high) = (Int.min_value(), Int.max_value())
   with_map(() => {
