@@ -28,6 +28,15 @@ const extension = ".tile"
 
 // Lays out the tiles among a folder's files. They have to fill a rectangle that begins at 0_0.
 pub fn Grid.new(file_names: [Text]) -> Grid {
+  // No tile is left out without a word.
+  claim if succeeds {
+    every name in file_names {
+      if is_tile_file(name) {
+        any place: Place { result.has(place) and result.name_of(place) == name }
+      }
+    }
+  }
+
   var found = Map<Place, Text>(), last_row = 0, last_column = 0
   for name in file_names {
     stem = name.strip_suffix(extension) else continue
@@ -124,4 +133,15 @@ pub spec fn is_seam_of(grid: Grid, seam: Seam) -> Bool {
   down = seam.far.row - seam.near.row
   across = seam.far.column - seam.near.column
   grid.has(seam.near) and grid.has(seam.far) and down >= 0 and across >= 0 and down + across == 1
+}
+
+// Whether the file isn't hidden, and its name ends in .tile in any mix of capitals.
+spec fn is_tile_file(name: [u8]) -> Bool {
+  name.size >= 5
+    and name[0] != '.'
+    and name[name.size - 5] == '.'
+    and name[name.size - 4] is 't' | 'T'
+    and name[name.size - 3] is 'i' | 'I'
+    and name[name.size - 2] is 'l' | 'L'
+    and name[name.size - 1] is 'e' | 'E'
 }
