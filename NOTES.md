@@ -16,7 +16,7 @@
    cell short at each seam.
 3. **Should the map's size be stated, so that an incomplete map is refused?** SPEC.md doesn't say.
    Here it comes from the files alone, so these give a smaller or wrong map, and exit with 0:
-   - The last row or column of tiles is wholly missing, or has names such as `0_1.TILE`.
+   - The last row or column of tiles is wholly missing.
    - In a map that's one tile wide, the last tile is cut short at the end of a line.
    - The southeast tile is cut short inside its last code, so that 12 is read as 1.
 
@@ -41,6 +41,9 @@
 5. Every seam is stitched exactly once, and only after both of its tiles are traced.
 6. No contact appears twice in the output, and none is left out.
 7. The same map gives the same contacts, however it's cut into tiles and whichever worker is first.
+8. A file that isn't hidden, and whose name ends in `.tile` in any capitals, is either part of the map
+   or stops the run. It's never left out without a word.
+9. `--out` never replaces a tile, whatever the capitals of its name.
 
 ## Other rules that a user would notice
 
@@ -54,8 +57,8 @@
   north or west tile's comes first. The header is printed even if there are none.
 - Ends aren't matched approximately: one cell's shift leaves an unmatched end in each tile.
 - Every code is a unit, even one that stands for no data, such as -9999. A code has to fit in 64 bits.
-- Blank lines in a tile are skipped, and so are files whose names don't end in `.tile`. Numbers in
-  names may have leading zeros.
+- Blank lines in a tile are skipped. Numbers in names may have leading zeros. Lists and messages give
+  a tile's name as it is in the folder.
 - A gap in the grid, or a tile that's damaged or doesn't line up, stops the run before anything is
   written. If several tiles are damaged, only one is named. Question 3 has the cases that aren't
   noticed.

@@ -38,8 +38,18 @@ pub fn Grid.new(file_names: [Text]) -> Grid {
   }
 
   var found = Map<Place, Text>(), last_row = 0, last_column = 0
-  for name in file_names {
-    stem = name.strip_suffix(extension) else continue
+  for at, name in file_names {
+    invariant every earlier in file_names[..at] {
+      if is_tile_file(earlier) {
+        any place: Place { found.get(place) == earlier }
+      }
+    }
+
+    invariant every place, _ in found {
+      0 <= place.row <= last_row and 0 <= place.column <= last_column
+    }
+
+    stem = stem_of(name) else continue
     place = parse_place(stem) else fail Problem.bad_name(name)
     if found.get(place) is some(other) { fail Problem.same_place(other, name) }
     found[place] = name
@@ -52,13 +62,27 @@ pub fn Grid.new(file_names: [Text]) -> Grid {
   // This stops at the first gap, so a huge number in a name costs nothing.
   var names = List<Text>()
   for row in 0..=last_row {
+    invariant is_laid_out(names, found, last_column + 1) and names.size == row * (last_column + 1)
+
     for column in 0..=last_column {
+      invariant is_laid_out(names, found, last_column + 1)
+        and names.size == row * (last_column + 1) + column
+
       place = Place { row, column }
       names.push(found.get(place) else fail Problem.missing(place))
     }
   }
 
   Grid { rows: last_row + 1, columns: last_column + 1, names }
+}
+
+// A tile's name without its ending, which may have any capitals. Any other file has none.
+fn stem_of(name: Str) -> Str? {
+  claim if is_tile_file(name) { result is not none }
+
+  ending = name.last_bytes(extension.size)
+  if not ending.equals_no_case_ascii(extension) { return none }
+  name.strip_suffix(ending)
 }
 
 fn parse_place(stem: Str) -> Place? {
@@ -144,4 +168,12 @@ spec fn is_tile_file(name: [u8]) -> Bool {
     and name[name.size - 3] is 'i' | 'I'
     and name[name.size - 2] is 'l' | 'L'
     and name[name.size - 1] is 'e' | 'E'
+}
+
+// Whether each name so far is where its place says, in rows of that many columns.
+spec fn is_laid_out(names: [Text], found: Map<Place, Text>, columns: Int) -> Bool {
+  every place, name in found {
+    index = place.row * columns + place.column
+    if 0 <= index < names.size { names[index] == name }
+  }
 }

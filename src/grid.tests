@@ -25,6 +25,15 @@ test "refuses a tile whose name gives no place" {
   expect Grid.new(["{stem}.tile"]) fails Problem.bad_name(_)
 }
 
+test "the rules for names are the same in any mix of capitals" {
+  ending = ".{each("t", "T")}{each("i", "I")}{each("l", "L")}{each("e", "E")}"
+  grid = Grid.new(["0_0.tile", "0_1{ending}", "0_2{ending}s", "0_3{ending}.bak", "é{ending[1..]}"])
+  expect grid.places().map(place => "{grid.name_of(place)}") == ["0_0.tile", "0_1{ending}"]
+  expect Grid.new(["0_0.tile", "north{ending}"]) fails Problem.bad_name("north{ending}")
+  expect Grid.new(["0_0.tile", "00_0{ending}"]) fails Problem.same_place("0_0.tile", "00_0{ending}")
+  expect Grid.new(["0_0.tile", "0_2{ending}"]) fails Problem.missing(Place { row: 0, column: 1 })
+}
+
 test "each pair of neighbors has one seam" {
   rows = each(1..4)
   columns = each(1..4)

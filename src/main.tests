@@ -132,6 +132,20 @@ test "a tile whose name ends in capitals is stitched, and listed by that name" w
   })
 }
 
+test "messages give a tile's name as it is in the folder" with scenarios {
+  (name, text, message) = each(
+    ("00_1.Tile", "1 1\n7 1\n1 1\n2 2\n", "00_1.Tile and 0_1.tile are the same tile"),
+    ("north.TILE", "", "north.TILE isn't named ROW_COLUMN.tile"),
+    ("0_2.tilE", "", "0_2.tilE: a tile needs at least 2 rows and 2 columns"),
+    ("0_2.TILE", "1 1\n1 1\n", "0_2.TILE has 2 rows, but 0_0.tile has 4"),
+  )
+  with_map(() => {
+    write_file("map/{name}", text)
+    expect run_command(command) == refusal(message)
+    expect read_file("out.json") is none
+  })
+}
+
 test "--out doesn't replace a tile whose name ends in capitals" with scenarios {
   with_map(() => {
     tile = "1 1\n1 1\n1 1\n2 2\n"
