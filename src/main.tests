@@ -155,6 +155,13 @@ test "--out doesn't replace a tile whose name ends in capitals" with scenarios {
   })
 }
 
+test "what a Mac leaves beside the tiles doesn't stop the run" with scenarios {
+  with_map(() => {
+    write_file("map/._0_0.tile", "Mac OS X\n")
+    expect run_command(command) == CommandResult { stdout: header }
+  })
+}
+
 test "the lowest and highest codes are units like any others" with scenarios {
   (low, high) = (Int.min_value(), Int.max_value())
   with_map(() => {
