@@ -37,6 +37,9 @@ pub fn Grid.new(file_names: [Text]) -> Grid {
     }
   }
 
+  // No other file is refused for its name.
+  claim if fails Problem.bad_name(name) { is_tile_file(name) }
+
   var found = Map<Place, Text>(), last_row = 0, last_column = 0
   for at, name in file_names {
     invariant every earlier in file_names[..at] {

@@ -162,6 +162,37 @@ test "what a Mac leaves beside the tiles doesn't stop the run" with scenarios {
   })
 }
 
+// A name is made of a few parts, so that it often looks like a tile's.
+data HiddenFile { parts: [NamePart; 3], contents: List<u8>, is_readable: Bool }
+
+table NamePart | text: Str {
+  nothing      | ""
+  mac          | "_"
+  dot          | "."
+  taken_place  | "0_0"
+  free_place   | "0_2"
+  word         | "légende"
+  ending       | ".tile"
+  capitals     | ".TILE"
+}
+
+test "hidden files make no difference to a run" (hidden: List<HiddenFile>) with scenarios {
+  with_map(() => {
+    without = (run_command(command), read_file("out.json"))
+    write_file("out.json", "old")
+    for file in hidden {
+      name = "." + file.parts.map(part => part.text).join("")
+      if name == "." or name == ".." { continue }  // These can't be the names of files.
+      write_file("map/{name}", file.contents)
+      if not file.is_readable {
+        scenarios.main_host().edit_disk(disk => disk.denied.push("map/{name}"))
+      }
+    }
+
+    expect (run_command(command), read_file("out.json")) == without
+  })
+}
+
 test "the lowest and highest codes are units like any others" with scenarios {
   (low, high) = (Int.min_value(), Int.max_value())
   with_map(() => {
