@@ -25,9 +25,6 @@
 4. **May a tile be a link to a scan in another folder?** Here it's refused, with "access is denied",
    since the program may only read the folder that it's given. Allowing it would save copying scans
    just to name them, but would let a folder from someone else lead to any file.
-5. **Should hidden files be skipped?** Here any name that ends in `.tile` and isn't `ROW_COLUMN.tile`
-   stops the run, so that a misnamed tile isn't left out. That includes the `._0_0.tile` that a Mac
-   leaves on a shared disk, which then has to be removed.
 
 ## Rules that must always hold
 

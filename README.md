@@ -24,7 +24,8 @@ line is a row of rock-unit codes, which are whole numbers with spaces between th
 least 2 by 2. Tiles in a row have the same height, and tiles in a column have the same width.
 
 The `.tile` may be in any mix of capitals. A file with that ending and any other name stops the run,
-and files with other endings are skipped.
+and files with other endings are skipped. So is every hidden file, whose name begins with a dot, such
+as the `._0_0.tile` that a Mac leaves on a shared disk.
 
 **Neighbors overlap by one cell.** A tile's last column is the first of the tile to its east, and its
 last row is the first of the tile to its south.
@@ -80,7 +81,8 @@ Proved, for the workers:
 Proved, for the whole map:
 
 - Each name in the folder that isn't hidden, and ends in `.tile` in any capitals, gets a place in the
-  grid or stops the run. That it's the place that the name gives is only tested.
+  grid or stops the run, and no other file is refused as misnamed. That it's the place that the name
+  gives, and that other files are never read, is only tested.
 - Tiles are refused as not lining up exactly when their sizes don't fit, and a seam's two tiles put
   its first cell at the same point. No file is written before that test has passed.
 - Segments are linked just as the joins say. Following the links uses each segment exactly once, never

@@ -79,10 +79,11 @@ pub fn Grid.new(file_names: [Text]) -> Grid {
   Grid { rows: last_row + 1, columns: last_column + 1, names }
 }
 
-// A tile's name without its ending, which may have any capitals. Any other file has none.
+// A tile's name without its ending, which may have any capitals. A hidden file isn't a tile.
 fn stem_of(name: Str) -> Str? {
-  claim if is_tile_file(name) { result is not none }
+  claim (result is not none) == is_tile_file(name)
 
+  if name.starts_with(".") { return none }
   ending = name.last_bytes(extension.size)
   if not ending.equals_no_case_ascii(extension) { return none }
   name.strip_suffix(ending)

@@ -21,8 +21,14 @@ test "refuses a set of tiles that isn't a whole grid" {
 }
 
 test "refuses a tile whose name gives no place" {
-  stem = each("", "0", "0-1", "-1_0", "0_0_0", "_0", "0_9223372036854775808")
+  stem = each(" ", "0", "0-1", "-1_0", "0_0_0", "_0", "0_9223372036854775808")
   expect Grid.new(["{stem}.tile"]) fails Problem.bad_name(_)
+}
+
+test "skips hidden files, whatever their names" {
+  hidden = each(".tile", "._0_0.tile", ".0_1.tile", ".north.TILE")
+  expect Grid.new([hidden, "0_0.tile"]) == Grid.new(["0_0.tile"])
+  expect Grid.new([hidden]) fails Problem.no_tiles
 }
 
 test "the rules for names are the same in any mix of capitals" {
