@@ -30,6 +30,20 @@ as the `._0_0.tile` that a Mac leaves on a shared disk.
 **Neighbors overlap by one cell.** A tile's last column is the first of the tile to its east, and its
 last row is the first of the tile to its south.
 
+## Checking the map's size
+
+The files can't show that a map is whole, so give your scan's size in cells, as in `--size 2001x1501`.
+The width comes first, and shared rows and columns count once: two tiles side by side, each 3 wide
+and 2 high, make `5x2`. If the tiles make any other size, the run gives both sizes and exits with 2,
+and nothing is saved or listed.
+
+**Without `--size`, an incomplete map may pass,** with exit code 0. That happens if the last row or
+column of tiles is missing, or the last tile of a map that's one tile wide has lost lines, or the
+tiles were cut without the overlap and their facing cells agree.
+
+**Even with `--size`,** a map passes if its southeast tile is cut short inside its last code, so that
+12 is read as 1. A tile needs no final newline, so nothing shows that.
+
 ## Results
 
 A point is `x,y`, which is a column and a row of the whole map. `0,0` is the center of the northwest

@@ -1,4 +1,4 @@
-// stitch TILES --out FILE
+// stitch TILES --out FILE [--size WIDTHxHEIGHT]
 //
 // Reads the tiles, saves the map's contacts, and prints the seam points that couldn't be matched.
 import cli
@@ -6,6 +6,7 @@ import io
 import system
 import ./contacts
 import ./grid { Grid }
+import ./map_size { MapSize }
 import ./mismatches
 import ./mosaic { Mosaic }
 import ./output
@@ -16,9 +17,12 @@ import ./workers
 data Options {
   tiles: cli.File,  // a folder of ROW_COLUMN.tile files, which overlap by one cell
   out: cli.File,    // where to save the contacts, as GeoJSON
+  size: MapSize?,   // refuse the map unless it has this size in cells, counting shared ones once
 }
 
-Options is cli.Cli { tiles as "TILES", out as "-o --out FILE" }
+Options is cli.Cli {
+  tiles as "TILES", out as "-o --out FILE", size as "--size WIDTHxHEIGHT"
+}
 
 // The ways that a run can fail. Each one holds the message for the user.
 type Failure = bad_input(Text) | write_failed(Text)
@@ -58,7 +62,7 @@ fn read_tile(folder: Path, name: Str) -> Raster {
 }
 
 // Returns how many seam points couldn't be matched.
-fn run(folder: Path, out: Path) -> Int {
+fn run(folder: Path, out: Path, size: MapSize?) -> Int {
   // No file is written until every tile has been read, and found to line up.
   claim before io.save_or_print(_, _) { Mosaic.new returned _ }
   claim never uses files except [files.read, io.save_or_print]
@@ -72,6 +76,11 @@ fn run(folder: Path, out: Path) -> Int {
   check_out(out, folder, layout)
   survey = workers.survey(layout, place => read_tile(folder, layout.name_of(place)))
   map = Mosaic.new(layout, survey) catch e { fail Failure.bad_input("{e}") }
+  if size is some(stated) and stated != map.size {
+    fail Failure.bad_input(
+      "the tiles make {map.size}, but --size is {stated} (neighbors overlap by one cell)"
+    )
+  }
 
   io.save_or_print(out, add => output.write_contacts(contacts.assemble(map), add)) catch e {
     fail not_saved(e)
@@ -92,7 +101,7 @@ fn report(exit_code: u8, message: Str) -> u8 {
 
 fn main() -> u8 {
   options = cli.read<Options>("stitch") catch e { return cli.report(e) }
-  unmatched = run(options.tiles.path(), options.out.path()) catch failure {
+  unmatched = run(options.tiles.path(), options.out.path(), options.size) catch failure {
     return match failure {
       :bad_input(message) => report(2, message)
       :write_failed(message) => report(3, message)

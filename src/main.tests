@@ -83,15 +83,18 @@ fn as_row(found: mismatches.Mismatch) -> Text {
   "{in_cells(found.at)},{found.problem.name},{tiles},{found.before},{found.after}\n"
 }
 
+fn write_tiles(scans: model.Scans) {
+  for row, strip in scans {
+    for column, scan in strip { write_file("map/{row}_{column}.tile", text_of(scan.cells)) }
+  }
+}
+
 test "with any errors, what's saved and printed is what the model says" (seed: u64) with scenarios {
   scans = misread_map(seed)
   features = model.contacts_of(scans).map(contact => "\n{as_feature(contact)}")
   rows = model.mismatches_of(scans).map(as_row)
   scenarios.run(main, autostart: false, () => {
-    for row, strip in scans {
-      for column, scan in strip { write_file("map/{row}_{column}.tile", text_of(scan.cells)) }
-    }
-
+    write_tiles(scans)
     points = if rows.size == 1 { "1 seam point" } else { "{rows.size} seam points" }
     expect run_command(command) == CommandResult {
       exit_code: if rows.is_empty() { 0 } else { 1 },
@@ -219,7 +222,7 @@ test "bad tiles are named, and the old contacts are kept" with scenarios {
   with_map(() => {
     write_file("out.json", "old")
     write_file("map/{name}.tile", text)
-    expect run_command(command) == refusal(message)
+    expect run_command(command + each("", " --size 3x4", " --size 9x9")) == refusal(message)
     expect read_file("out.json") == "old"
   })
 }
@@ -233,6 +236,99 @@ test "bad arguments are refused" with scenarios {
     expect run_command("map -o map/0_1.tile") == refusal("--out would overwrite the tile 0_1.tile")
     expect run_command("map -o ./map/../map/0_0.tile")
       == refusal("--out would overwrite the tile 0_0.tile")
+  })
+}
+
+fn wrong_size(found: Str, stated: Str) -> CommandResult {
+  refusal("the tiles make {found}, but --size is {stated} (neighbors overlap by one cell)")
+}
+
+test "a map of the stated size is saved, and hidden files don't count" with scenarios {
+  with_map(() => {
+    for name in ["0_0", "0_1"] { write_file("pair/{name}.tile", "1 1 1\n2 2 2\n") }
+    write_file("pair/._0_0.tile", "Mac OS X\n")
+    write_file("pair/.0_2.tile", "1 1 1\n3 3 3\n")
+    expect run_command("pair --out out.json --size {each("5x2", "005x02")}")
+      == CommandResult { stdout: header }
+    expect read_file("out.json") is some(saved) and saved.contains("[[0,0.5],[4,0.5]]")
+  })
+}
+
+test "a map of the stated size still has its seam points listed" with scenarios {
+  with_map(() => {
+    write_file("uneven/0_0.tile", "1 1 1\n2 2 2\n")
+    write_file("uneven/0_1.tile", "1 1 1 1\n2 2 2 2\n")
+    write_file("uneven/1_0.tile", "2 2 2\n2 2 2\n2 2 2\n")
+    write_file("uneven/1_1.tile", "2 2 2 2\n2 2 2 2\n5 2 2 2\n")
+    expect run_command("uneven --out out.json --size 6x4") == CommandResult {
+      exit_code: 1,
+      stdout: "{header}2,2.5,unmatched_end,1_1.tile,1_0.tile,2,5\n",
+      stderr: "stitch: 1 seam point couldn't be matched\n",
+    }
+  })
+}
+
+test "a map of another size is refused, and --out is neither made nor changed" with scenarios {
+  (name, text, found, stated) = each(
+    ("0_1", "1 1 1\n3 3 3\n", "5x2", "6x2"),
+    ("1_0", "2 2 2\n2 2 2\n", "3x3", "3x5"),
+    ("0_1", "1 1 1\n2 2 2\n", "5x2", "2x5"),
+    ("0_1", "1 1 1\n2 2 2\n", "5x2", "3x2"),
+    ("0_1", "1 1 1\n2 2 2\n", "5x2", "9223372036854775807x9223372036854775807"),
+  )
+  with_map(() => {
+    write_file("pair/0_0.tile", "1 1 1\n2 2 2\n")
+    write_file("pair/{name}.tile", text)
+    write_file("old.json", "old")
+    for out in ["old.json", "new.json"] {
+      expect run_command("pair --out {out} --size {stated}") == wrong_size(found, stated)
+    }
+
+    expect read_file("old.json") == "old" and read_file("new.json") is none
+  })
+}
+
+test "each kind of short map that the files can't show is refused" with scenarios {
+  tile = "1 1\n1 1\n1 1\n"
+  (tiles, found, stated) = each(
+    ([("0_0", tile), ("0_1", tile)], "3x3", "3x5"),          // The last row is missing.
+    ([("0_0", tile), ("1_0", tile)], "2x5", "3x5"),          // The last column is missing.
+    ([("0_0", tile), ("1_0", "1 1\n1 1\n")], "2x4", "2x5"),  // The last tile lost a line.
+    ([("0_0", tile), ("0_1", tile)], "3x3", "4x3"),          // The tiles only abut.
+  )
+  with_map(() => {
+    for (name, text) in tiles { write_file("short/{name}.tile", text) }
+    expect run_command("short -o out.json --size {stated}") == wrong_size(found, stated)
+    expect read_file("out.json") is none
+    expect run_command("short -o out.json") == CommandResult { stdout: header }
+  })
+}
+
+test "however a map is cut, its own size changes nothing, and any other is refused" (seed: u64)
+    with scenarios {
+  scans = misread_map(seed)
+  (width, height) = model.size_of(scans)
+  scenarios.run(main, autostart: false, () => {
+    write_tiles(scans)
+    for (across, down) in [(1, 0), (-1, 0), (0, 1), (0, -1)] {
+      if width + across < 2 or height + down < 2 { continue }  // That isn't a size.
+      stated = "{width + across}x{height + down}"
+      expect run_command("{command} --size {stated}") == wrong_size("{width}x{height}", stated)
+      expect read_file("out.json") is none
+    }
+
+    expect run_command("{command} --size {width}x{height}") == run_command("map -o unchecked.json")
+    expect read_file("out.json") == read_file("unchecked.json")
+  })
+}
+
+test "a value that isn't a size is refused, and the message names --size" with scenarios {
+  value = each("5x+2", "3X4", "3x1", "-3x4", "3x9223372036854775808", "")
+  with_map(() => {
+    expect run_command("{command} --size={value}") == refusal(
+      "--size must be WIDTHxHEIGHT, such as 2001x1501, where each is from 2 to 2^63 - 1 (see --help)"
+    )
+    expect read_file("out.json") is none
   })
 }
 

@@ -16,13 +16,16 @@ pub type Scans = List<List<Scan>>
 // The part of a contact that's in one square of four cells.
 data Stretch { from: Point, to: Point, left: Int, right: Int }
 
+// The map's width and height. Its southeast cell is the last tile's.
+pub fn size_of(scans: Scans) -> (Int, Int) {
+  last = scans[scans.size - 1][scans[0].size - 1]
+  (last.column + last.cells[0].size, last.row + last.cells.size)
+}
+
 pub fn contacts_of(scans: Scans) -> List<Contact> {
   all = scans.flat_map(strip => strip.flat_map(stretches_in))
-  last = scans[scans.size - 1][scans[0].size - 1]
-  far_corner = Point {
-    x: 2 * (last.column + last.cells[0].size - 1),
-    y: 2 * (last.row + last.cells.size - 1),
-  }
+  (width, height) = size_of(scans)
+  far_corner = Point { x: 2 * (width - 1), y: 2 * (height - 1) }
 
   // A ring is found from its first point in reading order, once the other contacts are gone.
   var left_over = all.sorted_by(stretch => (stretch.from.y, stretch.from.x))

@@ -1,12 +1,14 @@
 // Puts the traced tiles in their places on the map, once all of their sizes are known.
 import ./geometry { Point }
 import ./grid { Grid, Place }
+import ./map_size { MapSize }
 import ./workers { Survey, TracedTile }
 import ./raster { Extent }
 
 pub type Mosaic {
   pub readonly layout: Grid,
   pub readonly survey: Survey,
+  pub readonly size: MapSize,
   column_starts: List<Int>,
   row_starts: List<Int>,
 }
@@ -49,7 +51,8 @@ pub fn Mosaic.new(take layout: Grid, take survey: Survey) -> Mosaic {
 
   widths = List.filled_by(layout.columns, column => survey.tiles[column].width)
   heights = List.filled_by(layout.rows, row => survey.tiles[row * layout.columns].height)
-  Mosaic { layout, survey, column_starts: starts_of(widths), row_starts: starts_of(heights) }
+  size = MapSize { width: span_of(widths), height: span_of(heights) }
+  Mosaic { layout, survey, size, column_starts: starts_of(widths), row_starts: starts_of(heights) }
 }
 
 // Converts a point in one tile to a point on the map.
@@ -91,6 +94,9 @@ fn starts_of(sizes: [Extent]) -> List<Int> {
 
   starts
 }
+
+// How many cells a line of tiles covers, given that each shares one with the next.
+fn span_of(sizes: [Extent]) -> Int { sizes.sum() - (sizes.size - 1) }
 
 spec fn lines_up(layout: Grid, tiles: [TracedTile]) -> Bool {
   every place: Place {

@@ -1,6 +1,6 @@
 #!/bin/sh
 # Runs the built program on a map of four million cells: whole, in 100 tiles on one core and on all
-# of them, and with one cell misread. It runs in an empty folder.
+# of them, with one cell misread, and with tiles missing. It runs in an empty folder.
 set -eu
 
 # Usage: write_map FOLDER TILES_EACH_WAY. The map has folded beds, a fault and a grid of outliers.
@@ -27,7 +27,7 @@ write_map whole 1
 write_map tiled 10
 
 "$PROGRAM" whole --out whole.json > list
-"$PROGRAM" tiled --out tiled.json > list
+"$PROGRAM" tiled --out tiled.json --size 2001x2001 > list
 cmp whole.json tiled.json
 [ "$(wc -l < list)" -eq 1 ]
 STET_CORES=1 "$PROGRAM" tiled --out one_core.json > list
@@ -53,3 +53,13 @@ code=0
 "$PROGRAM" tiled --out tiled.json > /dev/full 2> summary || code=$?
 [ "$code" -eq 3 ]
 grep -q 'the list of seam points is incomplete' summary
+
+# Without its last row of tiles, the map isn't of the stated size, so the old contacts are kept.
+rm tiled/9_*.tile
+cp tiled.json before.json
+code=0
+"$PROGRAM" tiled --out tiled.json --size 2001x2001 > list 2> summary || code=$?
+[ "$code" -eq 2 ]
+[ ! -s list ]
+cmp before.json tiled.json
+grep -q 'the tiles make 2001x1801, but --size is 2001x2001' summary
