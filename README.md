@@ -99,6 +99,9 @@ Proved, for the whole map:
   gives, and that other files are never read, is only tested.
 - Tiles are refused as not lining up exactly when their sizes don't fit, and a seam's two tiles put
   its first cell at the same point. No file is written before that test has passed.
+- The map's size runs from the northwest tile's first cell to the southeast tile's last. With `--size`,
+  no file is written and no seam point is listed unless that's the size given, and if it is, the run
+  goes on to save.
 - Segments are linked just as the joins say. Following the links uses each segment exactly once, never
   stops short, and finds a ring exactly where there is one.
 
@@ -114,7 +117,8 @@ Only tested:
   and reasons for stopping. So for the saved file as a whole, it's tested and not proved that each
   contact appears once and unbroken, with the right unit on each side.
 - Where a listed point is on the map, and gathering the seams' lists into one.
-- Reading the tiles and their names, writing GeoJSON and CSV, and the exit codes.
+- Reading the tiles, the numbers in their names and the value of `--size`.
+- Writing GeoJSON and CSV, the messages and the exit codes.
 - That `--out` never replaces a tile, or the file that the list is printed to.
 - That the result is the same however the map is cut, and in many simulated orders of the workers.
 - That a crash or a full disk leaves the old file of contacts or the new one.

@@ -67,6 +67,16 @@ fn run(folder: Path, out: Path, size: MapSize?) -> Int {
   claim before io.save_or_print(_, _) { Mosaic.new returned _ }
   claim never uses files except [files.read, io.save_or_print]
 
+  // Given a size, only a map of that size is saved or listed. No other map is held back.
+  claim before io.save_or_print(_, _) {
+    every Mosaic.new(_, _) returned made { size is none or size == made.size }
+  }
+
+  claim before mismatches.list(_) { io.save_or_print returned _ }
+  claim after Mosaic.new(_, _) returned made {
+    if size is none or size == made.size { io.save_or_print called }
+  }
+
   // A run only succeeds if the contacts were saved, and its count is that of the listed points.
   claim if succeeds {
     io.save_or_print returned _ and any mismatches.list(_) returned listed { result == listed.size }
@@ -100,6 +110,11 @@ fn report(exit_code: u8, message: Str) -> u8 {
 }
 
 fn main() -> u8 {
+  // The size that's checked is the one that was given.
+  claim before run(_, _, size) {
+    any cli.read<Options>(_) returned given { given.size == size }
+  }
+
   options = cli.read<Options>("stitch") catch e { return cli.report(e) }
   unmatched = run(options.tiles.path(), options.out.path(), options.size) catch failure {
     return match failure {

@@ -44,6 +44,17 @@ pub fn Mosaic.new(take layout: Grid, take survey: Survey) -> Mosaic {
     }
   }
 
+  // The size runs from the first cell of the northwest tile to the last of the southeast one.
+  claim if succeeds {
+    southeast = Place { row: layout.rows - 1, column: layout.columns - 1 }
+    tile = survey.tiles[layout.index_of(southeast)]
+    start = result.on_map(Place { row: 0, column: 0 }, Point { x: 0, y: 0 })
+    end = result.on_map(southeast, Point { x: 2 * (tile.width - 1), y: 2 * (tile.height - 1) })
+    start == Point { x: 0, y: 0 }
+      and end.x == 2 * (result.size.width - 1)
+      and end.y == 2 * (result.size.height - 1)
+  }
+
   for place in layout.places() {
     check_fit(layout, survey, place, Place { ..place, row: 0 }, :columns)
     check_fit(layout, survey, place, Place { ..place, column: 0 }, :rows)
@@ -84,6 +95,7 @@ fn size_of(tile: TracedTile, measure: Measure) -> Int {
 // Each tile begins on the last cell of the one before it. The results are in half cells.
 fn starts_of(sizes: [Extent]) -> List<Int> {
   claim result.size == sizes.size
+  claim every at in 0..sizes.size { result[at] == 2 * (sizes[..at].sum() - at) }
   claim every at in 1..sizes.size { result[at] == result[at - 1] + 2 * (sizes[at - 1] - 1) }
 
   var starts = List<Int>(), start = 0
