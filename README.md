@@ -27,6 +27,8 @@ The `.tile` may be in any mix of capitals. A file with that ending and any other
 and files with other endings are skipped. So is every hidden file, whose name begins with a dot, such
 as the `._0_0.tile` that a Mac leaves on a shared disk.
 
+A tile that's a link to outside its folder is refused, with "access is denied", so copy the scan in.
+
 **Neighbors overlap by one cell.** A tile's last column is the first of the tile to its east, and its
 last row is the first of the tile to its south.
 

@@ -158,6 +158,13 @@ test "--out doesn't replace a tile whose name ends in capitals" with scenarios {
   })
 }
 
+test "--out doesn't replace a tile on a disk that ignores capitals" with scenarios {
+  with_map(() => {
+    scenarios.main_host().edit_disk(disk => { disk.ignores_case = true })
+    expect run_command("map -o map/0_1.TILE") == refusal("--out would overwrite the tile 0_1.tile")
+  })
+}
+
 test "what a Mac leaves beside the tiles doesn't stop the run" with scenarios {
   with_map(() => {
     write_file("map/._0_0.tile", "Mac OS X\n")
