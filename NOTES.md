@@ -25,11 +25,8 @@ None.
 
 - Neighbors overlap by one cell, and the seam runs through the middle of the shared cells. Tiles that
   only abut have to be cut again.
-- `--size WIDTHxHEIGHT` is the whole map's size in cells, with shared rows and columns counted once.
-  If the tiles make that size, the run is just as it is without the option. If it's left out, nothing
-  is checked.
-- If the tiles make any other size, the run exits with 2, prints no list and leaves `--out` alone,
-  even if there are unmatched seam points. The message gives both sizes, and recalls the overlap.
+- The size is only checked if `--size` is given. A map of that size runs just as it does without the
+  option, and any other is refused, even if it has unmatched seam points too.
 - A size is two whole numbers of 2 or more, in digits alone, with a small `x` between them. They may
   have leading zeros, and have to fit in a signed 64-bit number.
 - A tile needs no final newline.
