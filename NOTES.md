@@ -18,8 +18,14 @@ None.
 7. The same map gives the same contacts, however it's cut into tiles and whichever worker is first.
 8. A file that isn't hidden, and whose name ends in `.tile` in any capitals, is either part of the map
    or stops the run. It's never left out without a word.
-9. `--out` never replaces a tile, whatever the capitals of its name.
-10. When I give a size, contacts are saved only for a map of exactly that size.
+9. Neither `--out` nor `--specks` ever replaces a tile, whatever the capitals of its name.
+10. When I give a size, contacts and specks are saved only for a map of exactly that size.
+11. Only specks change. A patch of at least `--min-area` cells, or of a kept unit, never loses a cell,
+    however the seams cut it.
+12. Removing specks never makes two tiles disagree about a cell that they read alike. Where all tiles
+    agree, the contacts and the specks are the same however the map is cut.
+13. Every cell that changes belongs to a speck that's counted, and that has its row in `--specks` if I
+    gave that.
 
 ## Other rules that a user would notice
 
@@ -46,7 +52,23 @@ None.
   a tile's name as it is in the folder.
 - A gap in the grid, or a tile that's damaged or doesn't line up, stops the run before anything is
   written. If several tiles are damaged, only one is named. Any of those is reported in place of a
-  wrong size, and so is an `--out` that's refused or can't be looked at.
+  wrong size, and so is an `--out` or a `--specks` that's refused or can't be looked at.
 - `--out` replaces an existing file, unless it's one of the tiles or the file that the list is
   printed to. A pipe or a terminal may take both, and gets the contacts first.
-- An interrupted save can leave a hidden file beside `--out`, which the next save there removes.
+- An interrupted save can leave a hidden file beside `--out` or `--specks`, which the next save there
+  removes.
+- `--min-area` may have leading zeros, and has to fit in a signed 64-bit number. A `--keep` code is
+  written as in a tile. `--keep` and `--specks` are refused without `--min-area`.
+- Tiles that meet only at a corner share that cell too, so it counts once if they read it alike.
+- Two tiles show the same side only if they read both of its cells alike. Otherwise each has a side of
+  its own, and both count.
+- A speck may take the unit that it already has, from a speck that took it in an earlier round. It's
+  then settled, but isn't counted and has no row.
+- The count of specks is in digits alone. It's printed once the contacts are saved, before the list.
+- `--specks` replaces an existing file, unless it's one of the tiles, the file that the list is printed
+  to, or the `--out` file by any spelling. A pipe or a terminal may take all three, and gets the specks
+  first.
+- The specks are saved before the contacts. If they can't be, `--out` is left as it was. If the contacts
+  can't be, the new specks stay.
+- A run that exits with 2 leaves both files as they were. If only the disk can tell that two new names
+  are one file, as when it ignores capitals, the specks are saved and then removed again.
