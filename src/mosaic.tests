@@ -1,3 +1,4 @@
+import ./frame { Misfit }
 import ./samples { mosaic_of }
 
 test "each tile begins on its neighbor's last cell" {
