@@ -24,6 +24,11 @@ pub Problem is Shown {
   }
 }
 
+// The cells go row by row.
+pub fn Raster.new(width: Extent, height: Extent, take cells: List<Unit>) -> Raster {
+  Raster { width, height, cells }
+}
+
 pub fn Raster.unit(self, column: Int, row: Int) -> Unit {
   require 0 <= column < @width, 0 <= row < @height
 
