@@ -1,26 +1,38 @@
 // Maps for the other tests to use.
 import random
-import ./grid { Grid }
+import ./grid { Grid, Place }
 import ./model { Cells, Scan, Scans }
 import ./mosaic { Mosaic }
-import ./raster
+import ./raster { Raster }
+import ./runs
+import ./sheet { Sheet }
 import ./workers
 import ./contacts
 import ./mismatches
 
 // Traces, stitches and places a grid of tiles, whose rows are divided by slashes or newlines.
 pub fn mosaic_of(tiles: [List<Text>]) -> Mosaic {
+  layout = layout_of(tiles)
+  Mosaic.new(layout, workers.survey(layout, place => raster_at(tiles, place)))
+}
+
+// Packs and places such a grid.
+pub fn sheet_of(tiles: [List<Text>]) -> Sheet {
+  layout = layout_of(tiles)
+  Sheet.new(layout, layout.places().map(place => runs.pack(raster_at(tiles, place))))
+}
+
+fn layout_of(tiles: [List<Text>]) -> Grid {
   var names = List<Text>()
   for row, strip in tiles {
     for column in 0..strip.size { names.push("{row}_{column}.tile") }
   }
 
-  layout = Grid.new(names)
-  survey = workers.survey(layout, place => {
-    raster.parse(tiles[place.row][place.column].replace("/", "\n"))
-  })
+  Grid.new(names)
+}
 
-  Mosaic.new(layout, survey)
+fn raster_at(tiles: [List<Text>], place: Place) -> Raster {
+  raster.parse(tiles[place.row][place.column].replace("/", "\n"))
 }
 
 pub fn text_of(cells: Cells) -> Text {
