@@ -65,6 +65,16 @@ pub fn Sheet.first_reading(self, cell: Cell) -> Cell {
   cell
 }
 
+// Whether an earlier tile shows the side between these two cells, and reads both of them alike.
+pub fn Sheet.is_repeated_side(self, a: Cell, b: Cell) -> Bool {
+  @reads_alike(@to_north(a), a) and @reads_alike(@to_north(b), b)
+    or @reads_alike(@to_west(a), a) and @reads_alike(@to_west(b), b)
+}
+
+fn Sheet.reads_alike(self, other: Cell?, cell: Cell) -> Bool {
+  other is some(shared) and @unit_at(shared) == @unit_at(cell)
+}
+
 // The cells that an earlier tile may have too, which are those of the first row and column.
 pub fn Sheet.leading_cells(self, place: Place) -> List<Cell> {
   tile = @tile(place)

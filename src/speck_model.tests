@@ -50,3 +50,18 @@ pub fn patches_of(scans: Scans) -> List<List<Cell>> {
 }
 
 fn in_order(cells: [Cell]) -> List<Cell> { cells.sorted_by(cell => (cell.y, cell.x, cell.unit)) }
+
+// For each patch, the patch across each of its cells' sides, unless that's the same one. A side
+// lies between two readings, so it's there once if two tiles both show it.
+pub fn sides_of(scans: Scans, patches: [List<Cell>]) -> List<List<Int>> {
+  neighbors = neighbors_of(scans)
+  var patch_of = Map<Cell, Int>()
+  for number, patch in patches {
+    for cell in patch { patch_of[cell] = number }
+  }
+
+  patches.map(patch => patch.flat_map(cell => {
+    across = neighbors[cell].keys().filter(other => other.x == cell.x or other.y == cell.y)
+    across.filter(other => other.unit != cell.unit).map(other => patch_of[other])
+  }))
+}
