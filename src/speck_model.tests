@@ -65,3 +65,53 @@ pub fn sides_of(scans: Scans, patches: [List<Cell>]) -> List<List<Int>> {
     across.filter(other => other.unit != cell.unit).map(other => patch_of[other])
   }))
 }
+
+// A speck that changed unit, as its row in the CSV.
+pub data Row { x: Int, y: Int, cells: Int, unit: Int, new_unit: Int }
+
+// Returns the corrected tiles, and the specks that changed.
+pub fn clean(scans: Scans, min_area: Int, kept: [Int]) -> (Scans, List<Row>) {
+  patches = patches_of(scans)
+  sides = sides_of(scans, patches)
+  var units = patches.map(cells => cells[0].unit)
+  var is_settled = patches.map(cells => cells.size >= min_area or kept.has(cells[0].unit))
+  loop {
+    votes =
+      sides.map(across => across.filter(other => is_settled[other]).map(other => units[other]))
+    before = copy is_settled
+    for patch, offered in votes {
+      if is_settled[patch] or offered.is_empty() { continue }
+      units[patch] = commonest(offered)
+      is_settled[patch] = true
+    }
+
+    if is_settled == before { break }
+  }
+
+  var new_units = Map<Cell, Int>(), rows = List<Row>()
+  for patch, cells in patches {
+    for cell in cells { new_units[cell] = units[patch] }
+    Cell { y, x, unit } = cells[0]
+    if units[patch] != unit {
+      rows.push(Row { x, y, cells: cells.size, unit, new_unit: units[patch] })
+    }
+  }
+
+  (scans.map(strip => strip.map(scan => corrected(scan, new_units))), rows)
+}
+
+// Of those that tie, this is the lowest.
+fn commonest(units: [Int]) -> Int {
+  var best = units[0]
+  for unit in units {
+    lead = units.count(other => other == unit) - units.count(other => other == best)
+    if lead > 0 or lead == 0 and unit < best { best = unit }
+  }
+
+  best
+}
+
+fn corrected(scan: Scan, new_units: Map<Cell, Int>) -> Scan {
+  units = cells_in(scan).map(cell => new_units[cell])
+  Scan { ..scan, cells: units.chunks(scan.cells[0].size).map(row => copy row) }
+}

@@ -1,0 +1,118 @@
+import random
+import ./model { Scan, Scans }
+import ./samples { cut_at_random, misread_map, random_map, sheet_of, text_of, texts_of }
+import ./speck_model { Cell, Row }
+
+// The maps have at most 144 cells, and units from -1 to 3.
+type Area = Int where 1 <= it <= 20
+type Kept = Int where -1 <= it <= 8
+
+fn cleaned(tiles: [List<Text>], min_area: Int, kept: [Int] = []) -> Cleaned {
+  remove(sheet_of(tiles), Rule { min_area, kept: Set.of(kept) })
+}
+
+fn Cleaned.rows(self) -> List<Row> {
+  @removed.map(removal => {
+    Patch { at, cells, unit } = removal.speck
+    Row { x: at.x / 2, y: at.y / 2, cells, unit, new_unit: removal.new_unit }
+  })
+}
+
+// Each cell of each tile, as it was read, and the unit that it has now.
+fn Cleaned.outcomes(self, scans: Scans) -> List<(Cell, Int)> {
+  @map.layout.places().flat_map(place => {
+    (scan, tile) = (scans[place.row][place.column], @tile(place))
+    List.filled_by(tile.width * tile.height, index => {
+      (x, y) = (index % tile.width, index / tile.width)
+      (Cell { y: scan.row + y, x: scan.column + x, unit: scan.cells[y][x] }, tile.unit(x, y))
+    })
+  })
+}
+
+fn becomes(before: Str, min_area: Int, after: Str) -> Bool {
+  cleaned([[before]], min_area).tile(Place { row: 0, column: 0 })
+    == raster.parse(after.replace("/", "\n"))
+}
+
+test "a speck has fewer cells than the smallest area" {
+  expect becomes("1 1 1/1 7 7", 2, "1 1 1/1 7 7")
+  expect becomes("1 1 1/1 7 7", 3, "1 1 1/1 1 1")
+}
+
+test "a speck takes the unit with the most sides, and a tie goes to the lower code" {
+  expect becomes("5 5 5/5 9 5/3 3 3", 2, "5 5 5/5 5 5/3 3 3")
+  expect becomes("5 5 9/3 3 3", 2, "5 5 3/3 3 3")
+  expect becomes("-5 -5 9/3 3 3", 2, "-5 -5 -5/3 3 3")
+}
+
+test "the sides of two patches of one unit are added together" {
+  expect becomes("5 5 9 5 5/3 3 3 3 3", 2, "5 5 5 5 5/3 3 3 3 3")
+}
+
+test "a speck doesn't see what another takes in the same round" {
+  expect becomes("5 7 8 3/5 5 3 3", 2, "5 5 3 3/5 5 3 3")
+  expect becomes("3 3 7 8/3 3 3 5/5 5 5 5", 2, "3 3 3 5/3 3 3 5/5 5 5 5")
+}
+
+test "specks are measured before any change, and stay if no round reaches them" {
+  expect becomes("1 1 2/1 1 2", 5, "1 1 2/1 1 2")
+  expect cleaned([["1 1 2/1 1 2"]], Int.max_value()).removed.is_empty()
+}
+
+test "a speck that takes its own unit isn't counted, but passes it on" {
+  expect cleaned([["1 1 2 1 3/1 1 2 1 3"]], 3).rows() == [
+    Row { x: 2, y: 0, cells: 2, unit: 2, new_unit: 1 },
+    Row { x: 4, y: 0, cells: 2, unit: 3, new_unit: 1 },
+  ]
+}
+
+test "a kept unit is settled, however small" {
+  expect cleaned([["7 1/1 1"]], 9, [7]).rows()
+    == [Row { x: 1, y: 0, cells: 3, unit: 1, new_unit: 7 }]
+}
+
+test "two readings of one cell are sorted by unit" {
+  expect cleaned([["1 8/1 1", "7 1/1 1"]], 2).rows() == [
+    Row { x: 1, y: 0, cells: 1, unit: 7, new_unit: 1 },
+    Row { x: 1, y: 0, cells: 1, unit: 8, new_unit: 1 },
+  ]
+}
+
+test "with any errors, the tiles and the rows are the model's" (seed: u64, area: Area, kept: Kept) {
+  scans = misread_map(seed)
+  (corrected, rows) = speck_model.clean(scans, area, [kept])
+  result = cleaned(texts_of(scans), area, [kept])
+  expect result.rows() == rows
+  expect result.map.layout.places().map(place => result.tile(place))
+    == corrected.flatten().map(scan => raster.parse(text_of(scan.cells)))
+}
+
+test "only specks change, all tiles change a cell alike, and the rows account for every change" (
+  seed: u64,
+  area: Area,
+  kept: Kept,
+) {
+  scans = misread_map(seed)
+  result = cleaned(texts_of(scans), area, [kept])
+  outcomes = result.outcomes(scans)
+  new_units = Map.of_pairs(outcomes)
+  expect outcomes.all(((cell, unit)) => new_units[cell] == unit)
+
+  for cells in speck_model.patches_of(scans) {
+    if cells.size >= area or cells[0].unit == kept {
+      expect cells.all(cell => new_units[cell] == cell.unit)
+    }
+  }
+
+  expect new_units.count((cell, unit) => cell.unit != unit) == result.rows().sum(row => row.cells)
+}
+
+test "where all tiles agree, it doesn't matter how the map is cut" (seed: u64, area: Area) {
+  var rng = random.new(seed)
+  cells = random_map(edit rng)
+  scans = cut_at_random(edit rng, cells)
+  (cut, whole) = (cleaned(texts_of(scans), area), cleaned([[text_of(cells)]], area))
+  expect cut.removed == whole.removed
+  expect Set.of(cut.outcomes(scans))
+    == Set.of(whole.outcomes([[Scan { column: 0, row: 0, cells }]]))
+}
