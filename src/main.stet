@@ -1,27 +1,42 @@
-// stitch TILES --out FILE [--size WIDTHxHEIGHT]
+// stitch TILES --out FILE [--size WIDTHxHEIGHT] [--min-area CELLS [--keep CODE]...]
 //
 // Reads the tiles, saves the map's contacts, and prints the seam points that couldn't be matched.
 import cli
+import cores
 import io
 import system
 import ./contacts
 import ./grid { Grid }
 import ./map_size { MapSize }
+import ./min_area { MinArea }
 import ./mismatches
 import ./mosaic { Mosaic }
 import ./output
-import ./raster { Raster }
-import ./workers
+import ./raster { Raster, Unit }
+import ./runs
+import ./sheet { Sheet }
+import ./specks { Removal, Rule }
+import ./workers { Survey }
 
 // Traces a tiled geologic map's contacts, and prints the seam points that couldn't be matched.
 data Options {
-  tiles: cli.File,  // a folder of ROW_COLUMN.tile files, which overlap by one cell
-  out: cli.File,    // where to save the contacts, as GeoJSON
-  size: MapSize?,   // refuse the map unless it has this size in cells, counting shared ones once
-}
+  tiles: cli.File,     // a folder of ROW_COLUMN.tile files, which overlap by one cell
+  out: cli.File,       // where to save the contacts, as GeoJSON
+  size: MapSize?,      // refuse the map unless it has this size in cells, counting shared ones once
+  min_area: MinArea?,  // remove specks, which are patches of fewer cells than this
+  keep: List<Unit>,    // never take this unit's patches for specks
+} where keep.is_empty() or min_area is not none, "--keep needs --min-area"
 
 Options is cli.Cli {
-  tiles as "TILES", out as "-o --out FILE", size as "--size WIDTHxHEIGHT"
+  tiles as "TILES",
+  out as "-o --out FILE",
+  size as "--size WIDTHxHEIGHT",
+  min_area as "--min-area CELLS",
+  keep as "--keep CODE"
+}
+
+fn Options.rule(self) -> Rule? {
+  Rule { min_area: (try @min_area).cells, kept: Set.of(@keep) }
 }
 
 // The ways that a run can fail. Each one holds the message for the user.
@@ -61,8 +76,16 @@ fn read_tile(folder: Path, name: Str) -> Raster {
   raster.parse(text) catch e { fail Failure.bad_input("{name}: {e}") }
 }
 
+// Traces and stitches the tiles without their specks, and returns the specks that were removed.
+fn survey_cleaned(folder: Path, layout: Grid, rule: Rule) -> (Survey, List<Removal>) {
+  tiles = cores.map(layout.places(), place => runs.pack(read_tile(folder, layout.name_of(place))))
+  map = Sheet.new(layout, tiles) catch e { fail Failure.bad_input("{e}") }
+  cleaned = specks.remove(map, rule)
+  (workers.survey(layout, place => cleaned.tile(place)), cleaned.removed)
+}
+
 // Returns how many seam points couldn't be matched.
-fn run(folder: Path, out: Path, size: MapSize?) -> Int {
+fn run(folder: Path, out: Path, size: MapSize?, rule: Rule?) -> Int {
   // No file is written until every tile has been read, and found to line up.
   claim before io.save_or_print(_, _) { Mosaic.new returned _ }
   claim never uses files except [files.read, io.save_or_print]
@@ -84,7 +107,12 @@ fn run(folder: Path, out: Path, size: MapSize?) -> Int {
 
   layout = Grid.new(io.list_names(folder)) catch e { fail Failure.bad_input("{e}") }
   check_out(out, folder, layout)
-  survey = workers.survey(layout, place => read_tile(folder, layout.name_of(place)))
+  (survey, removed) = if rule is some(given) {
+    survey_cleaned(folder, layout, given)
+  } else {
+    (workers.survey(layout, place => read_tile(folder, layout.name_of(place))), List<Removal>())
+  }
+
   map = Mosaic.new(layout, survey) catch e { fail Failure.bad_input("{e}") }
   if size is some(stated) and stated != map.size {
     fail Failure.bad_input(
@@ -94,6 +122,11 @@ fn run(folder: Path, out: Path, size: MapSize?) -> Int {
 
   io.save_or_print(out, add => output.write_contacts(contacts.assemble(map), add)) catch e {
     fail not_saved(e)
+  }
+
+  // This comes before the list, so that it's given even if the list can't be printed.
+  if rule is not none {
+    Log.line("stitch: {removed.size} {if removed.size == 1 { "speck" } else { "specks" }} removed")
   }
 
   unmatched = mismatches.list(map)
@@ -111,12 +144,17 @@ fn report(exit_code: u8, message: Str) -> u8 {
 
 fn main() -> u8 {
   // The size that's checked is the one that was given.
-  claim before run(_, _, size) {
+  claim before run(_, _, size, _) {
     any cli.read<Options>(_) returned given { given.size == size }
   }
 
   options = cli.read<Options>("stitch") catch e { return cli.report(e) }
-  unmatched = run(options.tiles.path(), options.out.path(), options.size) catch failure {
+  unmatched = run(
+    options.tiles.path(),
+    options.out.path(),
+    options.size,
+    options.rule(),
+  ) catch failure {
     return match failure {
       :bad_input(message) => report(2, message)
       :write_failed(message) => report(3, message)

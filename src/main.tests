@@ -4,6 +4,7 @@ import server/scenarios { CommandResult, check_all_or_nothing, read_file, run_co
 import ./geometry { Point }
 import ./model
 import ./samples { misread_map, text_of }
+import ./speck_model
 
 const command = "map --out out.json"
 const header = "x,y,problem,tile,neighbor,unit_before,unit_after\n"
@@ -229,7 +230,8 @@ test "bad tiles are named, and the old contacts are kept" with scenarios {
   with_map(() => {
     write_file("out.json", "old")
     write_file("map/{name}.tile", text)
-    expect run_command(command + each("", " --size 3x4", " --size 9x9")) == refusal(message)
+    options = each("", " --size 3x4", " --size 9x9", " --min-area 2")
+    expect run_command(command + options) == refusal(message)
     expect read_file("out.json") == "old"
   })
 }
@@ -367,5 +369,91 @@ test "whatever fails, the file of contacts is the old one or the new one" with s
   with_map(() => {
     write_file("out.json", "old")
     check_all_or_nothing(command)
+  })
+}
+
+// Runs the scene with these tiles in map/. Their rows are divided by slashes.
+fn with_tiles(tiles: [(Str, Str)], scene: fn()) {
+  scenarios.run(main, autostart: false, () => {
+    for (name, rows) in tiles { write_file("map/{name}.tile", rows.replace("/", "\n")) }
+    scene()
+  })
+}
+
+const one_removed = "stitch: 1 speck removed\n"
+
+test "a misread cell on a seam is removed, and its tile's file isn't changed" with scenarios {
+  with_tiles([("0_0", "1 1 1/1 1 7/1 1 1"), ("0_1", "1 1 1/1 1 1/1 1 1")], () => {
+    expect run_command("{command} --min-area 2")
+      == CommandResult { stdout: header, stderr: one_removed }
+    expect read_file("out.json") is some(saved) and not saved.contains("LineString")
+    expect read_file("map/0_0.tile") == "1 1 1\n1 1 7\n1 1 1"
+  })
+}
+
+test "each --keep counts, even for a unit that isn't on the map" with scenarios {
+  absent = each("99", "-9999", "+5", "{Int.min_value()}", "{Int.max_value()}")
+  with_tiles([("0_0", "1 1 1/1 1 7/1 1 1"), ("0_1", "1 1 1 1 1/1 1 4 1 6/1 1 1 1 1")], () => {
+    expect run_command("{command} --min-area 2 --keep 7 --keep 4 --keep {absent}")
+      == CommandResult {
+        exit_code: 1,
+        stdout: "{header}2,0.5,unmatched_end,0_0.tile,0_1.tile,1,7\n"
+          + "2,1.5,unmatched_end,0_0.tile,0_1.tile,7,1\n",
+        stderr: "{one_removed}stitch: 2 seam points couldn't be matched\n",
+      }
+  })
+}
+
+test "a thin dike that's connected by corners isn't a speck" with scenarios {
+  with_tiles([("0_0", "2 5 5/5 2 5/5 5 2/5 5 5"), ("0_1", "5 5/5 5/5 5/5 5")], () => {
+    expect run_command("{command} --min-area 3") == CommandResult {
+      exit_code: 1,
+      stdout: "{header}2,1.5,unmatched_end,0_0.tile,0_1.tile,5,2\n"
+        + "2,2.5,unmatched_end,0_0.tile,0_1.tile,2,5\n",
+      stderr: "stitch: 0 specks removed\nstitch: 2 seam points couldn't be matched\n",
+    }
+  })
+}
+
+test "a misread cell's new unit comes from its own tile alone" with scenarios {
+  with_tiles([("0_0", "5 5 9/3 3 3"), ("0_1", "5 5 5/3 3 3")], () => {
+    expect run_command("{command} --min-area 2") == CommandResult {
+      exit_code: 1,
+      stdout: "{header}2,0.5,unmatched_end,0_1.tile,0_0.tile,5,3\n",
+      stderr: "{one_removed}stitch: 1 seam point couldn't be matched\n",
+    }
+  })
+}
+
+test "with --min-area, a run is that of the model's corrected tiles" (seed: u64) with scenarios {
+  scans = misread_map(seed)
+  (area, kept) = (1 + Int(seed % 7), Int(seed % 9) - 1)
+  (corrected, rows) = speck_model.clean(scans, area, [kept])
+  count = if rows.size == 1 { one_removed } else { "stitch: {rows.size} specks removed\n" }
+  scenarios.run(main, autostart: false, () => {
+    write_tiles(corrected)
+    expected = run_command("map -o expected.json")
+    write_tiles(scans)
+    expect run_command("{command} --min-area {area} --keep {kept}")
+      == CommandResult { ..expected, stderr: count + expected.stderr }
+    expect read_file("out.json") == read_file("expected.json")
+  })
+}
+
+test "a bad option for specks is refused, and the message names it" with scenarios {
+  bad_area = "--min-area must be a whole number from 1 to 2^63 - 1, in digits alone"
+  (options, message) = each(
+    ("--min-area 0", bad_area),
+    ("--min-area -2", bad_area),
+    ("--min-area +2", bad_area),
+    ("--min-area=", bad_area),
+    ("--min-area 9223372036854775808", bad_area),
+    ("--min-area 2 --keep 1.5", "--keep has to be an integer"),
+    ("--min-area 2 --keep 9223372036854775808", "--keep is out of range"),
+    ("--keep 7", "--keep needs --min-area"),
+  )
+  with_map(() => {
+    expect run_command("{command} {options}") == refusal("{message} (see --help)")
+    expect read_file("out.json") is none
   })
 }
