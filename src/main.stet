@@ -1,8 +1,9 @@
-// stitch TILES --out FILE [--size WIDTHxHEIGHT] [--min-area CELLS [--keep CODE]...]
+// stitch TILES --out FILE [--size WIDTHxHEIGHT] [--min-area CELLS [--keep CODE]... [--specks FILE]]
 //
 // Reads the tiles, saves the map's contacts, and prints the seam points that couldn't be matched.
 import cli
 import cores
+import file_details
 import io
 import system
 import ./contacts
@@ -25,14 +26,18 @@ data Options {
   size: MapSize?,      // refuse the map unless it has this size in cells, counting shared ones once
   min_area: MinArea?,  // remove specks, which are patches of fewer cells than this
   keep: List<Unit>,    // never take this unit's patches for specks
-} where keep.is_empty() or min_area is not none, "--keep needs --min-area"
+  specks: cli.File?,   // where to list the specks that were removed, as CSV
+}
+  where keep.is_empty() or min_area is not none, "--keep needs --min-area",
+    specks is none or min_area is not none, "--specks needs --min-area"
 
 Options is cli.Cli {
   tiles as "TILES",
   out as "-o --out FILE",
   size as "--size WIDTHxHEIGHT",
   min_area as "--min-area CELLS",
-  keep as "--keep CODE"
+  keep as "--keep CODE",
+  specks as "--specks FILE"
 }
 
 fn Options.rule(self) -> Rule? {
@@ -42,28 +47,64 @@ fn Options.rule(self) -> Rule? {
 // The ways that a run can fail. Each one holds the message for the user.
 type Failure = bad_input(Text) | write_failed(Text)
 
-fn not_saved(problem: io.Error) -> Failure {
-  :write_failed("the contacts weren't saved: {problem}")
+// What a run saves, and the option that says where.
+table Product | option: Str {
+  contacts    | "--out"
+  specks      | "--specks"
+}
+
+fn not_saved(product: Product, problem: io.Error) -> Failure {
+  :write_failed("the {product.name} weren't saved: {problem}")
 }
 
 // Refuses to save over a file that the run itself needs: a tile, or the one that gets the list.
-fn check_out(out: Path, folder: Path, layout: Grid) {
-  found = io.stat(out) catch e { fail not_saved(e) }
-  existing = found else return
+// Returns what's there now.
+fn check_target(product: Product, target: Path, folder: Path, layout: Grid) -> io.Stat? {
+  found = io.stat(target) catch e { fail not_saved(product, e) }
+  existing = try found
 
   for place in layout.places() {
     name = layout.name_of(place)
     is_tile = leads_to("{folder}/{name}", existing) catch e { fail Failure.bad_input("{e}") }
     if is_tile {
-      fail Failure.bad_input("--out would overwrite the tile {name}")
+      fail Failure.bad_input("{product.option} would overwrite the tile {name}")
     }
   }
 
-  // A pipe or a device isn't replaced, so it can take both the contacts and the list.
-  if existing.kind is not :file { return }
-  gets_list = leads_to("/dev/stdout", existing) catch e { fail not_saved(e) }
+  // A pipe or a device isn't replaced, so it can take the list too.
+  if existing.kind is not :file { return existing }
+  gets_list = leads_to("/dev/stdout", existing) catch e { fail not_saved(product, e) }
   if gets_list {
-    fail Failure.bad_input("--out is the file that the seam points are printed to")
+    fail Failure.bad_input("{product.option} is the file that the seam points are printed to")
+  }
+
+  existing
+}
+
+fn one_file_for_both() -> Failure { :bad_input("--specks is the same file as --out") }
+
+// Checks where the contacts and the specks go. Returns whether that's one pipe or device.
+fn check_targets(out: Path, csv: Path?, folder: Path, layout: Grid) -> Bool {
+  at_out = check_target(:contacts, out, folder, layout)
+  path = csv else return false
+  match (at_out, check_target(:specks, path, folder, layout)) {
+    (some(first), some(second)) if first.is_same_file(second) => {
+      if first.kind is :file { fail one_file_for_both() }
+      true
+    }
+    (none, none) if is_same_new_file(out, path) => fail one_file_for_both()
+    else => false
+  }
+}
+
+// Whether saving to two paths that lead to nothing yet would make the same file. If a path can't be
+// followed, its own save reports that.
+fn is_same_new_file(first: Path, second: Path) -> Bool {
+  {
+    (a, b) = (file_details.resolve_link(first), file_details.resolve_link(second))
+    io.is_within(a, b) and io.is_within(b, a)
+  } catch _ {
+    false
   }
 }
 
@@ -84,29 +125,53 @@ fn survey_cleaned(folder: Path, layout: Grid, rule: Rule) -> (Survey, List<Remov
   (workers.survey(layout, place => cleaned.tile(place)), cleaned.removed)
 }
 
+fn save_specks(csv: Path, out: Path, removed: [Removal]) {
+  io.save_or_print(csv, add => output.write_removals(removed, add)) catch e {
+    fail not_saved(:specks, e)
+  }
+
+  // On a disk that ignores capitals, two new names only turn out to be one file once it's made.
+  is_out = io.is_same_file(csv, out) catch e { fail not_saved(:contacts, e) }
+  if is_out {
+    io.remove(file_details.resolve_link(csv)) catch e { fail not_saved(:contacts, e) }
+    fail one_file_for_both()
+  }
+}
+
 // Returns how many seam points couldn't be matched.
-fn run(folder: Path, out: Path, size: MapSize?, rule: Rule?) -> Int {
+fn run(folder: Path, out: Path, size: MapSize?, rule: Rule?, csv: Path?) -> Int {
   // No file is written until every tile has been read, and found to line up.
   claim before io.save_or_print(_, _) { Mosaic.new returned _ }
-  claim never uses files except [files.read, io.save_or_print]
+  claim never uses files except [files.read, io.save_or_print, io.remove]
+
+  // A file is only removed if it has just been saved as the specks, and turns out to be --out.
+  claim before io.remove(gone, _) {
+    any file_details.resolve_link(path) returned target {
+      target == gone
+        and csv == path
+        and io.save_or_print(csv) returned _
+        and io.is_same_file(path, out) returned true
+    }
+  }
 
   // Given a size, only a map of that size is saved or listed. No other map is held back.
   claim before io.save_or_print(_, _) {
     every Mosaic.new(_, _) returned made { size is none or size == made.size }
   }
 
-  claim before mismatches.list(_) { io.save_or_print returned _ }
+  claim before mismatches.list(_) { io.save_or_print(out) returned _ }
   claim after Mosaic.new(_, _) returned made {
     if size is none or size == made.size { io.save_or_print called }
   }
 
   // A run only succeeds if the contacts were saved, and its count is that of the listed points.
   claim if succeeds {
-    io.save_or_print returned _ and any mismatches.list(_) returned listed { result == listed.size }
+    io.save_or_print(out) returned _
+      and any mismatches.list(_) returned listed { result == listed.size }
   }
 
   layout = Grid.new(io.list_names(folder)) catch e { fail Failure.bad_input("{e}") }
-  check_out(out, folder, layout)
+  is_one_stream = check_targets(out, csv, folder, layout)
   (survey, removed) = if rule is some(given) {
     survey_cleaned(folder, layout, given)
   } else {
@@ -120,8 +185,13 @@ fn run(folder: Path, out: Path, size: MapSize?, rule: Rule?) -> Int {
     )
   }
 
-  io.save_or_print(out, add => output.write_contacts(contacts.assemble(map), add)) catch e {
-    fail not_saved(e)
+  // A pipe that takes both is opened just once, since its reader stops when it's closed.
+  if csv is some(path) and not is_one_stream { save_specks(path, out, removed) }
+  io.save_or_print(out, add => {
+    if is_one_stream { output.write_removals(removed, add) }
+    output.write_contacts(contacts.assemble(map), add)
+  }) catch e {
+    fail not_saved(:contacts, e)
   }
 
   // This comes before the list, so that it's given even if the list can't be printed.
@@ -144,7 +214,7 @@ fn report(exit_code: u8, message: Str) -> u8 {
 
 fn main() -> u8 {
   // The size that's checked is the one that was given.
-  claim before run(_, _, size, _) {
+  claim before run(_, _, size, _, _) {
     any cli.read<Options>(_) returned given { given.size == size }
   }
 
@@ -154,6 +224,7 @@ fn main() -> u8 {
     options.out.path(),
     options.size,
     options.rule(),
+    options.specks?.path(),
   ) catch failure {
     return match failure {
       :bad_input(message) => report(2, message)

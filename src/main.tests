@@ -230,9 +230,9 @@ test "bad tiles are named, and the old contacts are kept" with scenarios {
   with_map(() => {
     write_file("out.json", "old")
     write_file("map/{name}.tile", text)
-    options = each("", " --size 3x4", " --size 9x9", " --min-area 2")
+    options = each("", " --size 3x4", " --size 9x9", " --min-area 2 --specks new.csv")
     expect run_command(command + options) == refusal(message)
-    expect read_file("out.json") == "old"
+    expect read_file("out.json") == "old" and read_file("new.csv") is none
   })
 }
 
@@ -381,6 +381,7 @@ fn with_tiles(tiles: [(Str, Str)], scene: fn()) {
 }
 
 const one_removed = "stitch: 1 speck removed\n"
+const specks_header = "x,y,cells,unit,new_unit\n"
 
 test "a misread cell on a seam is removed, and its tile's file isn't changed" with scenarios {
   with_tiles([("0_0", "1 1 1/1 1 7/1 1 1"), ("0_1", "1 1 1/1 1 1/1 1 1")], () => {
@@ -434,8 +435,10 @@ test "with --min-area, a run is that of the model's corrected tiles" (seed: u64)
     write_tiles(corrected)
     expected = run_command("map -o expected.json")
     write_tiles(scans)
-    expect run_command("{command} --min-area {area} --keep {kept}")
+    expect run_command("{command} --min-area {area} --keep {kept} --specks specks.csv")
       == CommandResult { ..expected, stderr: count + expected.stderr }
+    lines = rows.map(row => "{row.x},{row.y},{row.cells},{row.unit},{row.new_unit}\n")
+    expect read_file("specks.csv") == specks_header + lines.join("")
     expect read_file("out.json") == read_file("expected.json")
   })
 }
@@ -451,9 +454,121 @@ test "a bad option for specks is refused, and the message names it" with scenari
     ("--min-area 2 --keep 1.5", "--keep has to be an integer"),
     ("--min-area 2 --keep 9223372036854775808", "--keep is out of range"),
     ("--keep 7", "--keep needs --min-area"),
+    ("--specks specks.csv", "--specks needs --min-area"),
   )
   with_map(() => {
     expect run_command("{command} {options}") == refusal("{message} (see --help)")
     expect read_file("out.json") is none
+  })
+}
+
+test "an outcrop that a seam cuts is measured as a whole" with scenarios {
+  west = "1 1 1/1 7 7/1 1 1/1 8 8/1 1 1"
+  east = "1 1 1 1/7 7 1 1/1 1 1 1/8 8 8 1/1 1 1 1"
+  with_tiles([("0_0", west), ("0_1", east)], () => {
+    expect run_command("{command} --min-area 4 --specks specks.csv --size 6x5")
+      == CommandResult { stdout: header, stderr: one_removed }
+    expect read_file("specks.csv") == "{specks_header}1,1,3,7,1\n"
+    expect read_file("out.json") is some(saved)
+      and saved.count("LineString") == 1
+      and saved.contains(`"right":8`)
+  })
+}
+
+test "a speck inside a speck goes in the second round" with scenarios {
+  tiles = [
+    ("0_0", "1 1 1/1 2 2/1 2 9"),
+    ("0_1", "1 1 1/2 2 1/9 2 1"),
+    ("1_0", "1 2 9/1 2 2/1 1 1"),
+    ("1_1", "9 2 1/2 2 1/1 1 1"),
+  ]
+  with_tiles(tiles, () => {
+    expect run_command("{command} --min-area 9 --specks specks.csv")
+      == CommandResult { stdout: header, stderr: "stitch: 2 specks removed\n" }
+    expect read_file("specks.csv") == "{specks_header}1,1,8,2,1\n2,2,1,9,1\n"
+  })
+}
+
+test "--specks replaces a file, and has its header even with no rows" with scenarios {
+  with_map(() => {
+    write_file("specks.csv", "old")
+    expect run_command("{command} --min-area 1 --specks specks.csv")
+      == CommandResult { stdout: header, stderr: "stitch: 0 specks removed\n" }
+    expect read_file("specks.csv") == specks_header
+  })
+}
+
+test "--specks is neither a tile nor the --out file, whether or not that exists" with scenarios {
+  (csv, message) = each(
+    ("./out.json", "--specks is the same file as --out"),
+    ("map/../out.json", "--specks is the same file as --out"),
+    ("map/0_1.tile", "--specks would overwrite the tile 0_1.tile"),
+  )
+  before = each<Text?>(none, "old")
+  with_tiles([("0_0", "1 1 1/1 1 7/1 1 1"), ("0_1", "1 1 1/1 1 1/1 1 1")], () => {
+    if before is some(text) { write_file("out.json", text) }
+    expect run_command("{command} --min-area 2 --specks {csv}") == refusal(message)
+    expect read_file("out.json") == before and read_file("map/0_1.tile") == "1 1 1\n1 1 1\n1 1 1"
+  })
+}
+
+test "names that differ in capitals are one file only if the disk says so" with scenarios {
+  (ignores_case, before) = (each(false, true), each<Text?>(none, "old"))
+  with_map(() => {
+    scenarios.main_host().edit_disk(disk => { disk.ignores_case = ignores_case })
+    if before is some(text) { write_file("out.json", text) }
+    result = run_command("{command} --min-area 2 --specks OUT.JSON")
+    if ignores_case {
+      expect result == refusal("--specks is the same file as --out")
+      expect read_file("out.json") == before and read_file("OUT.JSON") is none
+    } else {
+      expect result == CommandResult { stdout: header, stderr: one_removed }
+      expect read_file("OUT.JSON") == "{specks_header}1,1,1,7,1\n"
+    }
+  })
+}
+
+test "with a wrong size, neither file is made or changed" with scenarios {
+  (out, csv) = each(("old", "new"), ("new", "old"))
+  with_map(() => {
+    write_file("old", "old")
+    expect run_command("map -o {out} --min-area 2 --specks {csv} --size 9x9")
+      == wrong_size("3x4", "9x9")
+    expect read_file("old") == "old" and read_file("new") is none
+  })
+}
+
+test "if the specks can't be saved, it exits with 3 and leaves --out as it was" with scenarios {
+  (csv, reason) = each(
+    ("nowhere/specks.csv", "no such file or folder"),
+    ("private.csv", "access is denied"),
+    ("map", "it's a folder"),
+    ("map/legend.txt/specks.csv", "it isn't a folder"),
+    ("full.csv", "the disk is full"),
+  )
+  before = each<Text?>(none, "old")
+  with_map(() => {
+    if before is some(text) { write_file("out.json", text) }
+    scenarios.main_host().edit_disk(disk => {
+      disk.denied = ["private.csv"]
+      if csv == "full.csv" { disk.free_bytes = 0 }
+    })
+
+    expect run_command("{command} --min-area 2 --specks {csv}") == CommandResult {
+      exit_code: 3,
+      stderr: "stitch: the specks weren't saved: \"{csv}\": {reason}\n",
+    }
+
+    expect read_file("out.json") == before
+  })
+}
+
+// The two files aren't changed as one, so each is checked while the other is already up to date.
+test "whatever fails, the specks and the contacts are each old or new" with scenarios {
+  with_map(() => {
+    both = "{command} --min-area 2 --specks specks.csv"
+    expect run_command(both).exit_code == 0
+    write_file(each("out.json", "specks.csv"), "old")
+    check_all_or_nothing(both)
   })
 }

@@ -1,8 +1,9 @@
-// Writes the contacts as GeoJSON, and the mismatches as CSV.
+// Writes the contacts as GeoJSON, and the mismatches and the specks as CSV.
 import ./contacts { Contact }
 import ./geometry { Point }
 import ./grid { Grid }
 import ./mismatches { Mismatch }
+import ./specks { Removal }
 
 // Each contact has a line to itself, so that grep and diff are of some use.
 pub fn write_contacts<E>(all: [Contact], add: fn([u8]) fails E) {
@@ -35,6 +36,14 @@ pub fn write_mismatches<E>(layout: Grid, all: [Mismatch], add: fn([u8]) fails E)
   for found in all {
     tiles = "{layout.name_of(found.tile)},{layout.name_of(found.neighbor)}"
     add("{in_cells(found.at)},{found.problem.name},{tiles},{found.before},{found.after}\n")
+  }
+}
+
+pub fn write_removals<E>(all: [Removal], add: fn([u8]) fails E) {
+  add("x,y,cells,unit,new_unit\n")
+  for removal in all {
+    Removal { speck, new_unit } = removal
+    add("{in_cells(speck.at)},{speck.cells},{speck.unit},{new_unit}\n")
   }
 }
 
