@@ -2,22 +2,69 @@
 
 // Each item leads to a lower one in its group. The lowest, which is the root, leads to itself.
 pub type Groups { parents: List<Int> }
+  claim leads_down(@parents)
 
 // At first, each item is in a group of its own.
-pub fn Groups.new(count: Size) -> Groups { Groups { parents: List.filled_by(count, item => item) } }
+pub fn Groups.new(count: Size) -> Groups {
+  claim result.count() == count and every item in 0..count { result.root(item) == item }
+
+  Groups { parents: List.filled_by(count, item => item) }
+}
 
 pub fn Groups.join(edit self, a: Int, b: Int) {
+  require 0 <= a < @parents.size, 0 <= b < @parents.size
+
+  // The two groups become one, and the others stay as they are.
+  claim @count() == (old self).count()
+  claim every item in 0..@count() {
+    was = (old self).root(item)
+    (of_a, of_b) = ((old self).root(a), (old self).root(b))
+    @root(item) == if was == of_a or was == of_b { min(of_a, of_b) } else { was }
+  }
+
   first = @find_root(a)
   second = @find_root(b)
+  spec before = @parents
   @parents[max(first, second)] = min(first, second)
+  prove every item in 0..@parents.size {
+    root_in(@parents, item)
+      == if root_in(before, item) == max(first, second) {
+        min(first, second)
+      } else {
+        root_in(before, item)
+      }
+  } by {
+    repointing(before, @parents, max(first, second), item)
+  }
 }
 
 // This halves the path as it goes, which keeps later searches short.
 fn Groups.find_root(edit self, item: Int) -> Int {
+  require 0 <= item < @parents.size
+  claim @count() == (old self).count() and result == (old self).root(item)
+  claim every other in 0..@count() { @root(other) == (old self).root(other) }
+
   var at = item
   while @parents[at] != at {
+    invariant leads_down(@parents)
+      and @parents.size == (old @parents).size
+      and 0 <= at < @parents.size
+    invariant every other in 0..@parents.size {
+      root_in(@parents, other) == root_in(old @parents, other)
+    }
+
+    invariant root_in(@parents, at) == root_in(old @parents, item)
+
+    spec before = @parents
     grandparent = @parents[@parents[at]]
     @parents[at] = grandparent
+    prove root_in(before, grandparent) == root_in(before, at)
+    prove every other in 0..@parents.size {
+      root_in(@parents, other) == root_in(before, other)
+    } by {
+      repointing(before, @parents, at, other)
+    }
+
     at = grandparent
   }
 
@@ -26,8 +73,18 @@ fn Groups.find_root(edit self, item: Int) -> Int {
 
 // Gives each item its group's number. Groups are numbered from 0, in the order of their roots.
 pub fn Groups.labels(self) -> List<Int> {
+  claim result.size == @count()
+  claim every a in 0..@count() {
+    every b in 0..@count() { (result[a] == result[b]) == (@root(a) == @root(b)) }
+  }
+
   var labels = List<Int>(), count = 0
   for item, parent in @parents {
+    invariant labels.size == item and every label in labels { label < count }
+    invariant every a in 0..item {
+      every b in 0..item { (labels[a] == labels[b]) == (@root(a) == @root(b)) }
+    }
+
     if parent == item {
       labels.push(count)
       count += 1
@@ -37,6 +94,44 @@ pub fn Groups.labels(self) -> List<Int> {
   }
 
   labels
+}
+
+pub spec fn Groups.count(self) -> Int { @parents.size }
+
+pub spec fn Groups.root(self, item: Int) -> Int { root_in(@parents, item) }
+
+spec fn root_in(parents: [Int], item: Int) -> Int {
+  claim result <= item
+  claim if leads_down(parents) and 0 <= item < parents.size {
+    0 <= result and parents[result] == result
+  }
+
+  decreases item
+
+  if 0 <= item < parents.size and 0 <= parents[item] < item {
+    root_in(parents, parents[item])
+  } else {
+    item
+  }
+}
+
+spec fn leads_down(parents: [Int]) -> Bool {
+  every item, parent in parents { 0 <= parent <= item }
+}
+
+// What becomes of an item's root when `moved` is given another parent. Either `moved` was a root,
+// and its new parent is one, or its new parent is in its own group.
+proof fn repointing(before: [Int], after: [Int], moved: Int, item: Int) {
+  require leads_down(before), leads_down(after), after.size == before.size
+  require 0 <= moved < before.size, 0 <= item < before.size
+  require every other in 0..before.size { other == moved or after[other] == before[other] }
+  require before[moved] == moved and before[after[moved]] == after[moved]
+    or after[moved] < moved and root_in(before, after[moved]) == root_in(before, moved)
+  claim root_in(after, item)
+    == if root_in(before, item) == moved { after[moved] } else { root_in(before, item) }
+  decreases item
+
+  if after[item] < item { repointing(before, after, moved, after[item]) }
 }
 
 test "items are in one group if a chain of joins leads from one to the other" {
