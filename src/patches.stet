@@ -13,7 +13,7 @@ pub data Patch { at: Point, cells: Int, unit: Unit }
 pub data Patches { all: List<Patch>, of_run: List<Int> }
 
 pub fn find(map: Sheet) -> Patches {
-  var groups = Groups.new(map.run_count)
+  var groups = Groups.new(map.units.size)
   for place in map.layout.places() {
     join_touching(edit groups, map, place)
     join_shared(edit groups, map, place)

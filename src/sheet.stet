@@ -8,25 +8,34 @@ import ./runs { PackedTile }
 // A cell as one tile shows it, by that tile's own column and row.
 pub data Cell { place: Place, column: Int, row: Int }
 
-// The runs are numbered from 0, tile by tile in the grid's order.
+// The runs are numbered from 0, tile by tile in the grid's order. `units` has each one's unit.
 pub type Sheet {
   pub readonly layout: Grid,
-  pub readonly run_count: Size,
+  pub readonly units: List<Unit>,
   frame: Frame,
-  tiles: List<PackedTile>,
+  pub readonly tiles: List<PackedTile>,
   first_runs: List<Int>,
 }
+  claim lines_up(@layout, @tiles)
+  claim @first_runs.size == @tiles.size and are_numbered(@tiles, @first_runs, @units)
 
 // Fails unless the tiles line up.
 pub fn Sheet.new(take layout: Grid, take tiles: List<PackedTile>) -> Sheet {
-  frame = Frame.new(layout, tiles.map(tile => TileSize { width: tile.width, height: tile.height }))
-  var first_runs = List<Int>(), run_count = 0
-  for tile in tiles {
-    first_runs.push(run_count)
-    run_count += tile.runs.size
+  claim succeeds == lines_up(layout, tiles)
+  claim if succeeds {
+    identical(result.layout, layout) and identical(result.tiles, tiles)
   }
 
-  Sheet { layout, run_count, frame, tiles, first_runs }
+  frame = Frame.new(layout, tiles.map(tile => TileSize { width: tile.width, height: tile.height }))
+  var first_runs = List<Int>(), units = List<Unit>()
+  for done, tile in tiles {
+    invariant first_runs.size == done and are_numbered(tiles, first_runs, units)
+
+    first_runs.push(units.size)
+    units.extend(tile.runs.map(run => run.unit))
+  }
+
+  Sheet { layout, units, frame, tiles, first_runs }
 }
 
 pub fn Sheet.tile(self, place: Place) -> read PackedTile { @tiles[@layout.index_of(place)] }
@@ -36,13 +45,15 @@ pub fn Sheet.first_run(self, place: Place) -> Int { @first_runs[@layout.index_of
 
 // The number of the run that has this cell.
 pub fn Sheet.run_at(self, cell: Cell) -> Int {
+  claim 0 <= result < @units.size
+  claim any run in @tile(cell.place).runs {
+    runs.has_cell(run, cell.column, cell.row) and run.unit == @units[result]
+  }
+
   @first_run(cell.place) + @tile(cell.place).index_at(cell.column, cell.row)
 }
 
-pub fn Sheet.unit_at(self, cell: Cell) -> Unit {
-  tile = @tile(cell.place)
-  tile.runs[tile.index_at(cell.column, cell.row)].unit
-}
+pub fn Sheet.unit_at(self, cell: Cell) -> Unit { @units[@run_at(cell)] }
 
 // The cell's center.
 pub fn Sheet.on_map(self, cell: Cell) -> Point {
@@ -52,6 +63,16 @@ pub fn Sheet.on_map(self, cell: Cell) -> Point {
 // Returns the same cell in the first tile that reads it as this one does. That's the one that
 // counts it.
 pub fn Sheet.first_reading(self, cell: Cell) -> Cell {
+  proved require @has(cell)
+  claim @is_same_reading(result, cell)
+  claim every other: Cell {
+    if @is_same_reading(other, cell) {
+      result == other
+        or result.place.row < other.place.row
+        or result.place.row == other.place.row and result.place.column < other.place.column
+    }
+  }
+
   unit = @unit_at(cell)
 
   // At a corner, the tiles to the northwest and the northeast have the cell too.
@@ -77,9 +98,20 @@ fn Sheet.reads_alike(self, other: Cell?, cell: Cell) -> Bool {
 
 // The cells that an earlier tile may have too, which are those of the first row and column.
 pub fn Sheet.leading_cells(self, place: Place) -> List<Cell> {
+  claim every cell: Cell {
+    result.has(cell) == (cell.place == place and @has(cell) and (cell.row == 0 or cell.column == 0))
+  }
+
   tile = @tile(place)
-  List.filled_by(tile.width, column => Cell { place, column, row: 0 })
+  cells = List.filled_by(tile.width, column => Cell { place, column, row: 0 })
     + List.filled_by(tile.height - 1, above => Cell { place, column: 0, row: above + 1 })
+  prove every cell: Cell {
+    if cell.place == place and @has(cell) and (cell.row == 0 or cell.column == 0) {
+      cells.get(if cell.row == 0 { cell.column } else { tile.width + cell.row - 1 }) == cell
+    }
+  }
+
+  cells
 }
 
 // Each of these three returns the same cell in the neighboring tile, if that tile has it.
@@ -99,4 +131,64 @@ fn Sheet.to_east(self, cell: Cell) -> Cell? {
   place = Place { ..cell.place, column: cell.place.column + 1 }
   if cell.column < @tile(cell.place).width - 1 or not @layout.has(place) { return none }
   Cell { ..cell, place, column: 0 }
+}
+
+// So tiles that read a cell alike agree on which of them counts it.
+pub proof fn have_one_first_reading(map: Sheet, a: Cell, b: Cell) {
+  require map.is_same_reading(a, b)
+  claim map.first_reading(a) == map.first_reading(b)
+
+  prove map.is_same_reading(map.first_reading(a), b)
+  prove map.is_same_reading(map.first_reading(b), a)
+}
+
+pub spec fn Sheet.has(self, cell: Cell) -> Bool {
+  @layout.has(cell.place)
+    and 0 <= cell.column < @tile(cell.place).width
+    and 0 <= cell.row < @tile(cell.place).height
+}
+
+// Whether both are one cell of the map, which their tiles read alike.
+pub spec fn Sheet.is_same_reading(self, a: Cell, b: Cell) -> Bool {
+  if not @has(a) or not @has(b) { return false }
+  (first, second) = (@tile(a.place), @tile(b.place))
+  is_same_line(b.place.column - a.place.column, a.column, first.width, b.column, second.width)
+    and is_same_line(b.place.row - a.place.row, a.row, first.height, b.row, second.height)
+    and @unit_at(a) == @unit_at(b)
+}
+
+// Whether line `a` of one tile is line `b` of the tile that's `step` further on. Neighbors overlap
+// by one.
+spec fn is_same_line(step: Int, a: Int, a_size: Int, b: Int, b_size: Int) -> Bool {
+  step == 0 and a == b
+    or step == 1 and a == a_size - 1 and b == 0
+    or step == -1 and a == 0 and b == b_size - 1
+}
+
+// Whether one tile shows both with the same unit, and they touch by a side or a corner.
+pub spec fn Sheet.are_touching(self, a: Cell, b: Cell) -> Bool {
+  @has(a)
+    and @has(b)
+    and a.place == b.place
+    and -1 <= a.column - b.column <= 1
+    and -1 <= a.row - b.row <= 1
+    and @unit_at(a) == @unit_at(b)
+}
+
+spec fn lines_up(layout: Grid, tiles: [PackedTile]) -> Bool {
+  every place: Place {
+    if layout.has(place) {
+      tiles.get(place.row * layout.columns + place.column) is some(tile)
+        and tiles.get(place.column)?.width == tile.width
+        and tiles.get(place.row * layout.columns)?.height == tile.height
+    }
+  }
+}
+
+spec fn are_numbered(tiles: [PackedTile], first_runs: [Int], units: [Unit]) -> Bool {
+  first_runs.size <= tiles.size and every at, first in first_runs {
+    0 <= first
+      and first + tiles[at].runs.size <= units.size
+      and every index, run in tiles[at].runs { units[first + index] == run.unit }
+  }
 }

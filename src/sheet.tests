@@ -4,7 +4,7 @@ import ./samples { sheet_of }
 test "runs are numbered tile by tile" {
   map = sheet_of([["1 2/1 1", "2 2 2/1 3 3"]])
   cell = Cell { place: Place { row: 0, column: 1 }, column: 2, row: 1 }
-  expect map.run_count == 6 and map.run_at(cell) == 5 and map.unit_at(cell) == 3
+  expect map.units.size == 6 and map.run_at(cell) == 5 and map.unit_at(cell) == 3
   expect map.on_map(cell) == Point { x: 6, y: 2 }
 }
 
