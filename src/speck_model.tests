@@ -3,13 +3,13 @@
 import ./model { Scan, Scans }
 
 // One reading of a cell of the map. Tiles that read a cell alike give the same value.
-pub data Cell { y: Int, x: Int, unit: Int }
+pub data Reading { y: Int, x: Int, unit: Int }
 
-fn cells_in(scan: Scan) -> List<Cell> {
-  var found = List<Cell>()
+fn cells_in(scan: Scan) -> List<Reading> {
+  var found = List<Reading>()
   for y, units in scan.cells {
     for x, unit in units {
-      found.push(Cell { y: scan.row + y, x: scan.column + x, unit })
+      found.push(Reading { y: scan.row + y, x: scan.column + x, unit })
     }
   }
 
@@ -17,8 +17,8 @@ fn cells_in(scan: Scan) -> List<Cell> {
 }
 
 // For each cell, those that some tile shows next to it, by a side or a corner.
-fn neighbors_of(scans: Scans) -> Map<Cell, Set<Cell>> {
-  var neighbors = Map<Cell, Set<Cell>>()
+fn neighbors_of(scans: Scans) -> Map<Reading, Set<Reading>> {
+  var neighbors = Map<Reading, Set<Reading>>()
   for scan in scans.flatten() {
     cells = cells_in(scan)
     for cell in cells {
@@ -31,11 +31,11 @@ fn neighbors_of(scans: Scans) -> Map<Cell, Set<Cell>> {
 }
 
 // The patches, and the cells of each, are sorted by y, x and then unit.
-pub fn patches_of(scans: Scans) -> List<List<Cell>> {
+pub fn patches_of(scans: Scans) -> List<List<Reading>> {
   neighbors = neighbors_of(scans)
-  var patches = List<List<Cell>>(), seen = Set<Cell>()
+  var patches = List<List<Reading>>(), seen = Set<Reading>()
   for first in in_order(neighbors.keys()) {
-    var patch = List<Cell>(), waiting: List<Cell> = [first]
+    var patch = List<Reading>(), waiting: List<Reading> = [first]
     while waiting.pop() is some(cell) {
       if cell.unit != first.unit or seen.has(cell) { continue }
       seen.add(cell)
@@ -49,13 +49,15 @@ pub fn patches_of(scans: Scans) -> List<List<Cell>> {
   patches
 }
 
-fn in_order(cells: [Cell]) -> List<Cell> { cells.sorted_by(cell => (cell.y, cell.x, cell.unit)) }
+fn in_order(cells: [Reading]) -> List<Reading> {
+  cells.sorted_by(cell => (cell.y, cell.x, cell.unit))
+}
 
 // For each patch, the patch across each of its cells' sides, unless that's the same one. A side
 // lies between two readings, so it's there once if two tiles both show it.
-pub fn sides_of(scans: Scans, patches: [List<Cell>]) -> List<List<Int>> {
+pub fn sides_of(scans: Scans, patches: [List<Reading>]) -> List<List<Int>> {
   neighbors = neighbors_of(scans)
-  var patch_of = Map<Cell, Int>()
+  var patch_of = Map<Reading, Int>()
   for number, patch in patches {
     for cell in patch { patch_of[cell] = number }
   }
@@ -88,10 +90,10 @@ pub fn clean(scans: Scans, min_area: Int, kept: [Int]) -> (Scans, List<Row>) {
     if is_settled == before { break }
   }
 
-  var new_units = Map<Cell, Int>(), rows = List<Row>()
+  var new_units = Map<Reading, Int>(), rows = List<Row>()
   for patch, cells in patches {
     for cell in cells { new_units[cell] = units[patch] }
-    Cell { y, x, unit } = cells[0]
+    Reading { y, x, unit } = cells[0]
     if units[patch] != unit {
       rows.push(Row { x, y, cells: cells.size, unit, new_unit: units[patch] })
     }
@@ -111,7 +113,7 @@ fn commonest(units: [Int]) -> Int {
   best
 }
 
-fn corrected(scan: Scan, new_units: Map<Cell, Int>) -> Scan {
+fn corrected(scan: Scan, new_units: Map<Reading, Int>) -> Scan {
   units = cells_in(scan).map(cell => new_units[cell])
   Scan { ..scan, cells: units.chunks(scan.cells[0].size).map(row => copy row) }
 }

@@ -5,7 +5,7 @@ import ./grid { Place }
 import ./patches { Patch }
 import ./raster { Raster, Unit }
 import ./rounds
-import ./sheet { Sheet }
+import ./sheet { Cell, Sheet }
 
 // What counts as a speck. The patches of a kept unit never do.
 pub data Rule { min_area: Int, kept: Set<Unit> }
@@ -15,12 +15,44 @@ pub data Removal { speck: Patch, new_unit: Unit }
 
 // `removed` is sorted by y, x and then unit. `new_units` has one for each of the map's runs.
 pub type Cleaned { pub readonly removed: List<Removal>, map: Sheet, new_units: List<Unit> }
+  claim @new_units.size == @map.units.size
 
 fn is_speck(patch: Patch, rule: Rule) -> Bool {
   patch.cells < rule.min_area and not rule.kept.has(patch.unit)
 }
 
 pub fn remove(take map: Sheet, rule: Rule) -> Cleaned {
+  claim identical(result.map, map)
+
+  // A cell only changes if its unit isn't kept, and its patch was counted as too small and is
+  // listed.
+  claim every run, unit in map.units {
+    if result.new_units[run] != unit {
+      found = patches.find(map)
+      speck = found.all[found.of_run[run]]
+      not rule.kept.has(unit)
+        and speck.cells < rule.min_area
+        and speck.unit == unit
+        and result.removed.has(Removal { speck, new_unit: result.new_units[run] })
+    }
+  }
+
+  // Only specks that changed unit are listed.
+  claim every removal in result.removed {
+    removal.new_unit != removal.speck.unit
+      and removal.speck.cells < rule.min_area
+      and not rule.kept.has(removal.speck.unit)
+  }
+
+  // Tiles that read a cell alike still do, and cells of one unit that touch still have one unit.
+  claim every a: Cell {
+    every b: Cell {
+      if map.is_same_reading(a, b) or map.are_touching(a, b) {
+        result.unit_at(a) == result.unit_at(b)
+      }
+    }
+  }
+
   found = patches.find(map)
   at_first = found.all.map(patch => if is_speck(patch, rule) { none } else { some(patch.unit) })
   settled = rounds.settle(at_first, borders.find(map, found))
@@ -28,6 +60,15 @@ pub fn remove(take map: Sheet, rule: Rule) -> Cleaned {
 
   var removed = List<Removal>()
   for number, speck in found.all {
+    invariant every earlier, patch in found.all[..number] {
+      units[earlier] == patch.unit
+        or removed.has(Removal { speck: patch, new_unit: units[earlier] })
+    }
+
+    invariant every removal in removed {
+      removal.new_unit != removal.speck.unit and is_speck(removal.speck, rule)
+    }
+
     if units[number] != speck.unit { removed.push(Removal { speck, new_unit: units[number] }) }
   }
 
@@ -37,7 +78,16 @@ pub fn remove(take map: Sheet, rule: Rule) -> Cleaned {
 
 // The tile as it is without its specks.
 pub fn Cleaned.tile(self, place: Place) -> Raster {
+  claim result.width == @map.tile(place).width and result.height == @map.tile(place).height
+  claim every cell: Cell {
+    if cell.place == place and @map.has(cell) {
+      result.unit(cell.column, cell.row) == @unit_at(cell)
+    }
+  }
+
   tile = @map.tile(place)
   first = @map.first_run(place)
   tile.paint(@new_units[first..first + tile.runs.size])
 }
+
+pub spec fn Cleaned.unit_at(self, cell: Cell) -> Unit { @new_units[@map.run_at(cell)] }

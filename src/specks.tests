@@ -1,7 +1,7 @@
 import random
 import ./model { Scan, Scans }
 import ./samples { cut_at_random, misread_map, random_map, sheet_of, text_of, texts_of }
-import ./speck_model { Cell, Row }
+import ./speck_model { Reading, Row }
 
 // The maps have at most 144 cells, and units from -1 to 3.
 type Area = Int where 1 <= it <= 20
@@ -19,12 +19,12 @@ fn Cleaned.rows(self) -> List<Row> {
 }
 
 // Each cell of each tile, as it was read, and the unit that it has now.
-fn Cleaned.outcomes(self, scans: Scans) -> List<(Cell, Int)> {
+fn Cleaned.outcomes(self, scans: Scans) -> List<(Reading, Int)> {
   @map.layout.places().flat_map(place => {
     (scan, tile) = (scans[place.row][place.column], @tile(place))
     List.filled_by(tile.width * tile.height, index => {
       (x, y) = (index % tile.width, index / tile.width)
-      (Cell { y: scan.row + y, x: scan.column + x, unit: scan.cells[y][x] }, tile.unit(x, y))
+      (Reading { y: scan.row + y, x: scan.column + x, unit: scan.cells[y][x] }, tile.unit(x, y))
     })
   })
 }
