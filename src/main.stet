@@ -164,6 +164,17 @@ fn run(folder: Path, out: Path, size: MapSize?, rule: Rule?, csv: Path?) -> Int 
     if size is none or size == made.size { io.save_or_print called }
   }
 
+  // Given --specks, the removed specks are written, and saved before --out is touched unless one
+  // stream takes both.
+  claim before output.write_removals(written, _) {
+    any survey_cleaned(_, _, _) returned cleaned { written == cleaned.1 } or rule is none
+  }
+
+  claim before output.write_contacts(_, _) { csv is none or output.write_removals returned _ }
+  claim before contacts.assemble(_) {
+    csv is none or io.save_or_print(csv) returned _ or check_targets returned true
+  }
+
   // A run only succeeds if the contacts were saved, and its count is that of the listed points.
   claim if succeeds {
     io.save_or_print(out) returned _
