@@ -33,8 +33,6 @@ pub fn Groups.join(edit self, a: Int, b: Int) {
       } else {
         root_in(before, item)
       }
-  } by {
-    repointing(before, @parents, max(first, second), item)
   }
 }
 
@@ -46,19 +44,13 @@ fn Groups.find_root(edit self, item: Int) -> Int {
 
   var at = item
   while @parents[at] != at {
-    invariant leads_down(@parents)
-      and @parents.size == (old @parents).size
-      and 0 <= at < @parents.size
     invariant every other in 0..@parents.size {
       root_in(@parents, other) == root_in(old @parents, other)
     }
 
-    invariant root_in(@parents, at) == root_in(old @parents, item)
-
     spec before = @parents
     grandparent = @parents[@parents[at]]
     @parents[at] = grandparent
-    prove root_in(before, grandparent) == root_in(before, at)
     prove every other in 0..@parents.size {
       root_in(@parents, other) == root_in(before, other)
     } by {
@@ -81,6 +73,8 @@ pub fn Groups.labels(self) -> List<Int> {
   var labels = List<Int>(), count = 0
   for item, parent in @parents {
     invariant labels.size == item and every label in labels { label < count }
+
+    // A root's label is new, and any other item's parent is in its group and is labeled already.
     invariant every a in 0..item {
       every b in 0..item { (labels[a] == labels[b]) == (@root(a) == @root(b)) }
     }

@@ -73,14 +73,12 @@ fn join_touching(edit groups: Groups, map: Sheet, place: Place) {
   tile = map.tile(place)
   first = map.first_run(place)
   for index, run in tile.runs {
-    invariant mixes_no_units(groups, map) and splits_no_group(old groups, groups)
     invariant are_joined_upward(groups, tile.runs, first, index)
 
     if run.row == 0 { continue }
     northwest = tile.index_at(max(run.start - 1, 0), run.row - 1)
     northeast = tile.index_at(min(run.end, tile.width - 1), run.row - 1)
     for above in northwest..northeast + 1 {
-      invariant mixes_no_units(groups, map) and splits_no_group(old groups, groups)
       invariant are_joined_upward(groups, tile.runs, first, index)
       invariant every other in northwest..above {
         if tile.runs[other].unit == run.unit {
@@ -101,7 +99,6 @@ fn join_shared(edit groups: Groups, map: Sheet, place: Place) {
 
   cells = map.leading_cells(place)
   for done, cell in cells {
-    invariant mixes_no_units(groups, map) and splits_no_group(old groups, groups)
     invariant every earlier in cells[..done] { is_with_first_reading(groups, map, earlier) }
 
     groups.join(map.run_at(cell), map.run_at(map.first_reading(cell)))
@@ -124,8 +121,6 @@ fn add_up_runs(map: Sheet, of_run: [Int]) -> List<Patch> {
     invariant have_their_units(all, map, of_run)
 
     for index, run in map.tile(place).runs {
-      invariant have_their_units(all, map, of_run)
-
       at = map.on_map(Cell { place, column: run.start, row: run.row })
       number = of_run[map.first_run(place) + index]
       if number == all.size { all.push(Patch { at, cells: 0, unit: run.unit }) }

@@ -48,10 +48,6 @@ fn most_shared(borders: [Border], settled: [Unit?]) -> Unit? {
       (sides.get(unit) else 0) == sides_with(unit, borders[..done], settled)
     }
 
-    invariant every unit: Unit {
-      sides.has(unit) == borders[..done].any(seen => settled.get(seen.neighbor) == some(some(unit)))
-    }
-
     if settled[border.neighbor] is some(unit) { sides.get_or_insert(unit, 0) += border.sides }
   }
 

@@ -23,7 +23,6 @@ pub fn pack(tile: Raster) -> PackedTile {
 
     var start = 0
     while start < tile.width {
-      invariant 0 <= start <= tile.width and every run in runs { is_run_of(tile, run) }
       invariant if start < tile.width {
         leads_up_to(runs, tile.width, start, row)
       } else {

@@ -28,9 +28,7 @@ pub fn Sheet.new(take layout: Grid, take tiles: List<PackedTile>) -> Sheet {
 
   frame = Frame.new(layout, tiles.map(tile => TileSize { width: tile.width, height: tile.height }))
   var first_runs = List<Int>(), units = List<Unit>()
-  for done, tile in tiles {
-    invariant first_runs.size == done and are_numbered(tiles, first_runs, units)
-
+  for tile in tiles {
     first_runs.push(units.size)
     units.extend(tile.runs.map(run => run.unit))
   }
