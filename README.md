@@ -46,6 +46,39 @@ tiles were cut without the overlap and their facing cells agree.
 **Even with `--size`,** a map passes if its southeast tile is cut short inside its last code, so that
 12 is read as 1. A tile needs no final newline, so nothing shows that.
 
+## Removing specks
+
+`--min-area CELLS` removes whatever is too small to map, such as misread cells, before the contacts are
+traced. The tile files aren't changed.
+
+    tmp/main example --out tmp/contacts.geojson --min-area 2 --specks tmp/specks.csv
+
+A *patch* is all the cells of one unit that are connected by sides or corners, through any number of
+tiles. A shared cell counts once. Where tiles read it differently, each reading is a cell of its own,
+with neighbors only in the tiles that read it so. A *speck* is a patch of fewer than CELLS cells,
+measured before any change. All other cells are *settled*.
+
+Specks go in rounds. In a round, each one that shares a cell's side with settled cells takes, as a
+whole, the unit with which it shares the most such sides. A side that two tiles both show counts once,
+and a tie goes to the lower code. Those specks are settled from the next round on. Specks that no round
+reaches stay as they are.
+
+The contacts, seam points and exit code are then those of the corrected tiles, and standard error says
+how many specks changed unit, as in `1 speck removed`. A cell that was misread on a seam, right beside a
+contact, may take the unit across that contact, and so still be listed.
+
+- `--keep CODE` protects a unit that's small but real: its patches are never specks. Give it once for
+  each such unit.
+- `--specks FILE` saves a CSV with the header `x,y,cells,unit,new_unit`. Each speck that changed unit has
+  a row, at the westernmost cell of its northernmost row. Rows are sorted by y, x and then unit. FILE
+  can't be a tile, the `--out` file or the file that the list is printed to. If it can't be saved, the
+  run exits with 3 and leaves `--out` as it was.
+
+On four cores, a sheet of 64 million cells in 400 tiles, with one cell in 1000 misread, took 0.8 s and
+65 MB to remove its 64,000 specks with `--min-area 10`. Cut into 160,000 tiles it took 4 s and 450 MB,
+and as one tile 1.4 s and 610 MB. The whole map is held as runs of equal cells, so memory grows with the
+noise: 16 million cells of pure noise took 11 s and 2.4 GB.
+
 ## Results
 
 A point is `x,y`, which is a column and a row of the whole map. `0,0` is the center of the northwest
@@ -94,6 +127,17 @@ Proved, for the workers:
   and otherwise never. That's proved of a replay of the steps on one thread, in
   src/proofs/workers.stet. That the real threads behave like the replay is only tested.
 
+Proved, for removing specks:
+
+- Cells of one unit are in one patch if they touch in a tile, or are one cell that two tiles read
+  alike. So no seam splits a patch, and tiles that read a cell alike still do afterward.
+- A cell of a kept unit never changes. Any other only changes if its patch was counted as fewer than
+  CELLS cells, and that patch is then among the removed specks, with the cell's old and new units.
+  Counting a patch's cells is only tested.
+- Of the sides that were counted for a speck, it picks the settled unit that has the most, or the lower
+  code in a tie. Counting the sides, and which round a speck is in, are only tested.
+- With `--specks`, no contact is written until the removed specks have been.
+
 Proved, for the whole map:
 
 - Each name in the folder that isn't hidden, and ends in `.tile` in any capitals, gets a place in the
@@ -119,14 +163,17 @@ Only tested:
   and reasons for stopping. So for the saved file as a whole, it's tested and not proved that each
   contact appears once and unbroken, with the right unit on each side.
 - Where a listed point is on the map, and gathering the seams' lists into one.
-- Reading the tiles, the numbers in their names and the value of `--size`.
+- That a patch has no more than its connected cells, that every speck that can be reached is, and a
+  speck's position and order in the CSV.
+- Reading the tiles, the numbers in their names and the values of the options.
 - Writing GeoJSON and CSV, the messages and the exit codes.
-- That `--out` never replaces a tile, or the file that the list is printed to.
-- That the result is the same however the map is cut, and in many simulated orders of the workers.
-- That a crash or a full disk leaves the old file of contacts or the new one.
+- That `--out` and `--specks` never replace a tile, each other or the file that the list is printed to.
+- That the result, with its specks, is the same however the map is cut, and that it's the same in many
+  simulated orders of the workers.
+- That a crash or a full disk leaves each of the two files old or new.
 
-The tests compare the saved file, the printed list and the exit code with a slow, plain model
-(src/model.tests), on random maps with scanning errors.
+The tests compare the saved files, the printed list and the exit code with slow, plain models
+(src/model.tests and src/speck_model.tests), on random maps with scanning errors.
 
-On four cores, a map of 64 million cells with 159 contacts took 0.3 s and 25 MB. Memory grows with
-the contacts: 4 million cells of pure noise, which have 3 million, took 3 s and 1 GB.
+On four cores, without `--min-area`, a map of 64 million cells with 159 contacts took 0.3 s and 25 MB.
+Memory grows with the contacts: 4 million cells of pure noise, which have 3 million, took 3 s and 1 GB.
