@@ -19,6 +19,9 @@ pub fn settle(take settled: List<Unit?>, borders: [List<Border>]) -> List<Unit?>
     // Only their neighbors have anything new to choose from.
     var reached = Set<Int>()
     for (speck, _) in chosen {
+      // Without this, the proof takes a long search.
+      invariant every other in reached { 0 <= other < settled.size and settled[other] is none }
+
       for border in borders[speck] {
         if settled[border.neighbor] is none { reached.add(border.neighbor) }
       }
