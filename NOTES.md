@@ -2,7 +2,9 @@
 
 ## Open questions about the spec
 
-None.
+- What should `--keep 13` do beside `--merge 13=3`? For now it keeps the whole merged unit, as `--keep 3`
+  does, so that rule 11 holds and nothing that you protected is removed. The cost is that small patches
+  that were scanned as 3 stay too.
 
 ## Rules that must always hold
 
@@ -20,12 +22,14 @@ None.
    or stops the run. It's never left out without a word.
 9. Neither `--out` nor `--specks` ever replaces a tile, whatever the capitals of its name.
 10. When I give a size, contacts and specks are saved only for a map of exactly that size.
-11. Only specks change. A patch of at least `--min-area` cells, or of a kept unit, never loses a cell,
-    however the seams cut it.
+11. Once codes are merged, only specks change. A patch of at least `--min-area` cells, or of a kept
+    unit, never loses a cell, however the seams cut it.
 12. Removing specks never makes two tiles disagree about a cell that they read alike. Where all tiles
     agree, the contacts and the specks are the same however the map is cut.
-13. Every cell that changes belongs to a speck that's counted, and that has its row in `--specks` if I
-    gave that.
+13. Every cell that changes, other than by `--merge`, belongs to a speck that's counted, and that has
+    its row in `--specks` if I gave that.
+14. No contact runs between two codes that were merged into one unit.
+15. Merging never makes two tiles disagree about a cell that they read alike.
 
 ## Other rules that a user would notice
 
@@ -72,3 +76,5 @@ None.
   can't be, the new specks stay.
 - A run that exits with 2 leaves both files as they were. If only the disk can tell that two new names
   are one file, as when it ignores capitals, the specks are saved and then removed again.
+- `--merge` compares codes as numbers, so `02=+2` is refused as `2=2` is. A value can't have spaces.
+- A bad `--merge` is reported before any tile is read. If several of them clash, only one clash is named.
