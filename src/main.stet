@@ -1,4 +1,5 @@
-// stitch TILES --out FILE [--size WIDTHxHEIGHT] [--min-area CELLS [--keep CODE]... [--specks FILE]]
+// stitch TILES --out FILE [--size WIDTHxHEIGHT] [--merge FROM=TO]...
+//   [--min-area CELLS [--keep CODE]... [--specks FILE]]
 //
 // Reads the tiles, saves the map's contacts, and prints the seam points that couldn't be matched.
 import cli
@@ -9,6 +10,7 @@ import system
 import ./contacts
 import ./grid { Grid }
 import ./map_size { MapSize }
+import ./merges { Merge, Merges }
 import ./min_area { MinArea }
 import ./mismatches
 import ./mosaic { Mosaic }
@@ -24,6 +26,7 @@ data Options {
   tiles: cli.File,     // a folder of ROW_COLUMN.tile files, which overlap by one cell
   out: cli.File,       // where to save the contacts, as GeoJSON
   size: MapSize?,      // refuse the map unless it has this size in cells, counting shared ones once
+  merge: List<Merge>,  // read the code FROM as TO in every tile
   min_area: MinArea?,  // remove specks, which are patches of fewer cells than this
   keep: List<Unit>,    // never take this unit's patches for specks
   specks: cli.File?,   // where to list the specks that were removed, as CSV
@@ -35,6 +38,7 @@ Options is cli.Cli {
   tiles as "TILES",
   out as "-o --out FILE",
   size as "--size WIDTHxHEIGHT",
+  merge as "--merge FROM=TO",
   min_area as "--min-area CELLS",
   keep as "--keep CODE",
   specks as "--specks FILE"
@@ -112,14 +116,21 @@ fn leads_to(path: Path, file: io.Stat) -> Bool {
   io.stat(path) is some(found) and found.is_same_file(file)
 }
 
-fn read_tile(folder: Path, name: Str) -> Raster {
+fn read_tile(folder: Path, name: Str, merged: Merges) -> Raster {
   text = io.read("{folder}/{name}") catch e { fail Failure.bad_input("{e}") }
-  raster.parse(text) catch e { fail Failure.bad_input("{name}: {e}") }
+  scanned = raster.parse(text) catch e { fail Failure.bad_input("{name}: {e}") }
+  merged.apply(scanned)
 }
 
 // Traces and stitches the tiles without their specks, and returns the specks that were removed.
-fn survey_cleaned(folder: Path, layout: Grid, rule: Rule) -> (Survey, List<Removal>) {
-  tiles = cores.map(layout.places(), place => runs.pack(read_tile(folder, layout.name_of(place))))
+fn survey_cleaned(
+  folder: Path,
+  layout: Grid,
+  merged: Merges,
+  rule: Rule,
+) -> (Survey, List<Removal>) {
+  tiles =
+    cores.map(layout.places(), place => runs.pack(read_tile(folder, layout.name_of(place), merged)))
   map = Sheet.new(layout, tiles) catch e { fail Failure.bad_input("{e}") }
   cleaned = specks.remove(map, rule)
   (workers.survey(layout, place => cleaned.tile(place)), cleaned.removed)
@@ -139,7 +150,7 @@ fn save_specks(csv: Path, out: Path, removed: [Removal]) {
 }
 
 // Returns how many seam points couldn't be matched.
-fn run(folder: Path, out: Path, size: MapSize?, rule: Rule?, csv: Path?) -> Int {
+fn run(folder: Path, out: Path, size: MapSize?, merged: Merges, rule: Rule?, csv: Path?) -> Int {
   // No file is written until every tile has been read, and found to line up.
   claim before io.save_or_print(_, _) { Mosaic.new returned _ }
   claim never uses files except [files.read, io.save_or_print, io.remove]
@@ -167,7 +178,7 @@ fn run(folder: Path, out: Path, size: MapSize?, rule: Rule?, csv: Path?) -> Int 
   // Given --specks, the removed specks are written, and saved before --out is touched unless one
   // stream takes both.
   claim before output.write_removals(written, _) {
-    any survey_cleaned(_, _, _) returned cleaned { written == cleaned.1 } or rule is none
+    any survey_cleaned(_, _, _, _) returned cleaned { written == cleaned.1 } or rule is none
   }
 
   claim before output.write_contacts(_, _) { csv is none or output.write_removals returned _ }
@@ -184,9 +195,10 @@ fn run(folder: Path, out: Path, size: MapSize?, rule: Rule?, csv: Path?) -> Int 
   layout = Grid.new(io.list_names(folder)) catch e { fail Failure.bad_input("{e}") }
   is_one_stream = check_targets(out, csv, folder, layout)
   (survey, removed) = if rule is some(given) {
-    survey_cleaned(folder, layout, given)
+    survey_cleaned(folder, layout, merged, given)
   } else {
-    (workers.survey(layout, place => read_tile(folder, layout.name_of(place))), List<Removal>())
+    traced = workers.survey(layout, place => read_tile(folder, layout.name_of(place), merged))
+    (traced, List<Removal>())
   }
 
   map = Mosaic.new(layout, survey) catch e { fail Failure.bad_input("{e}") }
@@ -225,15 +237,17 @@ fn report(exit_code: u8, message: Str) -> u8 {
 
 fn main() -> u8 {
   // The size that's checked is the one that was given.
-  claim before run(_, _, size, _, _) {
+  claim before run(_, _, size, _, _, _) {
     any cli.read<Options>(_) returned given { given.size == size }
   }
 
   options = cli.read<Options>("stitch") catch e { return cli.report(e) }
+  merged = Merges.new(options.merge) catch clash { return report(2, "{clash}") }
   unmatched = run(
     options.tiles.path(),
     options.out.path(),
     options.size,
+    merged,
     options.rule(),
     options.specks?.path(),
   ) catch failure {

@@ -3,7 +3,7 @@ import json
 import server/scenarios { CommandResult, check_all_or_nothing, read_file, run_command, write_file }
 import ./geometry { Point }
 import ./model
-import ./samples { misread_map, text_of }
+import ./samples { misread_map, random_merges, text_of }
 import ./speck_model
 
 const command = "map --out out.json"
@@ -570,5 +570,98 @@ test "whatever fails, the specks and the contacts are each old or new" with scen
     expect run_command(both).exit_code == 0
     write_file(each("out.json", "specks.csv"), "old")
     check_all_or_nothing(both)
+  })
+}
+
+const misread_as_13: [(Str, Str); 2] = [
+  ("0_0", "1 1 1/3 3 3/3 3 3"),
+  ("0_1", "1 1 1/13 13 13/13 13 13"),
+]
+
+test "--merge mends a contact that a misread code broke, and changes no tile" with scenarios {
+  with_tiles(misread_as_13, () => {
+    expect run_command("{command} --merge 13=3") == CommandResult { stdout: header }
+    expect read_file("out.json") is some(saved)
+      and saved.count("LineString") == 1
+      and saved.contains(`"left":1,"right":3,`)
+      and saved.contains("[[0,0.5],[4,0.5]]")
+    expect read_file("map/0_1.tile") == "1 1 1\n13 13 13\n13 13 13"
+  })
+}
+
+test "seam points have the new codes, and the lower new code is on the left" with scenarios {
+  with_tiles(misread_as_13, () => {
+    expect run_command("{command} --merge 13=0 --merge 99=5 --merge 13=0") == CommandResult {
+      exit_code: 1,
+      stdout: "{header}2,0.5,unmatched_end,0_0.tile,0_1.tile,1,3\n"
+        + "2,0.5,unmatched_end,0_1.tile,0_0.tile,1,0\n",
+      stderr: "stitch: 2 seam points couldn't be matched\n",
+    }
+
+    expect read_file("out.json") is some(saved)
+      and saved.contains(`"left":0,"right":1,`)
+      and saved.contains("[[4,0.5],[2,0.5]]")
+  })
+}
+
+test "no contact runs between three kinds of alluvium that are merged" with scenarios {
+  with_tiles([("0_0", "41 41 42/43 42 42/43 43 41"), ("0_1", "43 43 41/41 41 41/42 42 42")], () => {
+    expect run_command("{command} --merge 42=41 --merge 43=41") == CommandResult { stdout: header }
+    expect read_file("out.json") is some(saved) and not saved.contains("LineString")
+  })
+}
+
+test "negative codes can be merged" with scenarios {
+  with_tiles([("0_0", "-9999 -9999/-1 -1/-1 -1"), ("0_1", "5 5/5 5/5 5")], () => {
+    expect run_command("{command} --merge -9999=-2 --merge -1=-2") == CommandResult {
+      exit_code: 1,
+      stdout: "{header}1,0,different_unit,0_0.tile,0_1.tile,-2,-2\n"
+        + "1,0,different_unit,0_1.tile,0_0.tile,5,5\n",
+      stderr: "stitch: 2 seam points couldn't be matched\n",
+    }
+  })
+}
+
+test "patches are measured after merging, and --specks has the new codes" with scenarios {
+  tiles = [("0_0", "1 1 1/1 41 43/1 1 1/1 1 1/1 1 1"), ("0_1", "1 1 1/42 1 1/1 1 1/1 42 1/1 1 1")]
+  options = "--merge 41=40 --merge 42=40 --merge 43=40 --min-area 2 --specks specks.csv"
+  with_tiles(tiles, () => {
+    expect run_command("{command} {options}")
+      == CommandResult { stdout: header, stderr: one_removed }
+    expect read_file("specks.csv") == "{specks_header}3,3,1,40,1\n"
+  })
+}
+
+test "a bad --merge is refused by name, and neither file is made or changed" with scenarios {
+  bad_value =
+    "--merge must be FROM=TO, such as 13=3, where each is a 64-bit whole number (see --help)"
+  (options, message) = each(
+    ("--merge 13", bad_value),
+    ("--merge=", bad_value),
+    ("--merge 13=3=1", bad_value),
+    ("--merge 13=3 --merge 5=9223372036854775808", bad_value),
+    ("--merge 13=3 --merge 13=1", "--merge can't read 13 as both 3 and 1"),
+    ("--merge 13=3 --merge 3=1", "--merge can't have 3 as both a FROM and a TO"),
+    ("--merge 2=2", "--merge can't have 2 as both a FROM and a TO"),
+  )
+  files = each("-o old", "-o old --min-area 2 --specks new", "-o new --min-area 2 --specks old")
+  with_tiles(misread_as_13, () => {
+    write_file("old", "old")
+    expect run_command("map {files} {options}") == refusal(message)
+    expect read_file("old") == "old" and read_file("new") is none
+  })
+}
+
+test "with --merge, a run is that of tiles that were edited by hand" (seed: u64) with scenarios {
+  (scans, pairs) = (misread_map(seed), random_merges(seed))
+  merging = pairs.map(((from, to)) => "--merge {from}={to}").join(" ")
+  cleaning = if seed % 2 == 0 { "" } else { " --min-area {1 + seed % 7} --specks specks.csv" }
+  scenarios.run(main, autostart: false, () => {
+    write_tiles(model.with_merges(scans, pairs))
+    expected = (run_command(command + cleaning), read_file("out.json"), read_file("specks.csv"))
+    write_tiles(scans)
+    result =
+      run_command("map -o merged.json {merging}{cleaning.replace("specks.csv", "merged.csv")}")
+    expect (result, read_file("merged.json"), read_file("merged.csv")) == expected
   })
 }

@@ -1,5 +1,5 @@
 // Reads several codes as one unit.
-import ./raster { Unit }
+import ./raster { Raster, Unit }
 
 // One code that's read as another. It's written as 13=3.
 pub data Merge { from: Unit, to: Unit }
@@ -49,3 +49,9 @@ pub fn Merges.new(given: [Merge]) -> Merges {
 }
 
 pub fn Merges.unit_of(self, code: Unit) -> Unit { @new_codes.get(code) else code }
+
+// The tile with its new codes. If there are no merges, its cells aren't visited.
+pub fn Merges.apply(self, take tile: Raster) -> Raster {
+  if not @new_codes.is_empty() { tile.recode(code => @unit_of(code)) }
+  tile
+}

@@ -22,6 +22,20 @@ pub fn size_of(scans: Scans) -> (Int, Int) {
   (last.column + last.cells[0].size, last.row + last.cells.size)
 }
 
+// The tiles as they'd be if each FROM were changed to its TO by hand.
+pub fn with_merges(scans: Scans, pairs: [(Int, Int)]) -> Scans {
+  var edited = copy scans
+  for (from, to) in pairs {
+    for edit strip in edited {
+      for edit scan in strip {
+        scan.cells = scan.cells.map(row => row.map(code => if code == from { to } else { code }))
+      }
+    }
+  }
+
+  edited
+}
+
 pub fn contacts_of(scans: Scans) -> List<Contact> {
   all = scans.flat_map(strip => strip.flat_map(stretches_in))
   (width, height) = size_of(scans)

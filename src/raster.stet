@@ -35,6 +35,10 @@ pub fn Raster.unit(self, column: Int, row: Int) -> Unit {
   @cells[row * @width + column]
 }
 
+pub fn Raster.recode(edit self, new_code: pure fn(Unit) -> Unit) {
+  for edit cell in @cells { cell = new_code(cell) }
+}
+
 const byte_order_mark = "\u{feff}"
 
 // Reads a row of codes from each line that isn't blank.

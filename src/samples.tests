@@ -117,6 +117,14 @@ fn misread(edit rng: random.Rng, edit cells: Cells) {
   }
 }
 
+// FROM and TO pairs that don't clash. Some are repeated, and some codes are on no map.
+pub fn random_merges(seed: u64) -> List<(Int, Int)> {
+  var rng = random.new(~seed), codes: List<Int> = [-9999, -1, 0, 1, 2, 3]
+  rng.shuffle(edit codes)
+  pairs = codes[2..].map(from => (from, codes[rng.below(2)]))
+  List.filled_by(1 + rng.below(4), _ => pairs[rng.below(pairs.size)])
+}
+
 test "the misread maps have every kind of contact and of seam point" {
   maps = List.filled_by(40, seed => misread_map(u64(seed)))
   starts = maps.flat_map(scans => model.contacts_of(scans).map(contact => contact.start))
