@@ -44,8 +44,10 @@ Options is cli.Cli {
   specks as "--specks FILE"
 }
 
-fn Options.rule(self) -> Rule? {
-  Rule { min_area: (try @min_area).cells, kept: Set.of(@keep) }
+// Keeping a merged code keeps the unit that it's read as, or its patches would lose their
+// protection.
+fn Options.rule(self, merged: Merges) -> Rule? {
+  Rule { min_area: (try @min_area).cells, kept: Set.of(@keep.map(code => merged.unit_of(code))) }
 }
 
 // The ways that a run can fail. Each one holds the message for the user.
@@ -248,7 +250,7 @@ fn main() -> u8 {
     options.out.path(),
     options.size,
     merged,
-    options.rule(),
+    options.rule(merged),
     options.specks?.path(),
   ) catch failure {
     return match failure {

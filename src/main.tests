@@ -632,6 +632,16 @@ test "patches are measured after merging, and --specks has the new codes" with s
   })
 }
 
+test "--keep protects a merged unit by any of its codes" with scenarios {
+  with_tiles([("0_0", "1 1 1 1 1 1 1/1 13 1 3 1 7 1/1 1 1 1 1 1 1")], () => {
+    options = "--merge 13=3 --merge 23=3 --min-area 2 --keep {each(3, 13, 23)} --specks specks.csv"
+    expect run_command("{command} {options}")
+      == CommandResult { stdout: header, stderr: one_removed }
+    expect read_file("specks.csv") == "{specks_header}5,1,1,7,1\n"
+    expect read_file("out.json") is some(saved) and saved.count(`"left":1,"right":3,`) == 2
+  })
+}
+
 test "a bad --merge is refused by name, and neither file is made or changed" with scenarios {
   bad_value =
     "--merge must be FROM=TO, such as 13=3, where each is a 64-bit whole number (see --help)"
