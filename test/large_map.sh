@@ -1,6 +1,7 @@
 #!/bin/sh
 # Runs the built program on a map of four million cells: whole, in 100 tiles on one core and on all
-# of them, with one cell misread, and with tiles missing. It runs in an empty folder.
+# of them, with a unit under other codes, with one cell misread, and with tiles missing. It runs in
+# an empty folder.
 set -eu
 
 # Usage: write_map FOLDER TILES_EACH_WAY. The map has folded beds, a fault and a grid of outliers.
@@ -35,6 +36,21 @@ cmp whole.json one_core.json
 grep -q '"start":"junction"' tiled.json
 grep -q '"start":"closed"' tiled.json
 [ -z "$(sed 's/,$//' tiled.json | sort | uniq -d)" ]
+
+# Each column of tiles has its own code for unit 3, and merging them gives back the true contacts.
+mkdir recoded
+merges=
+for column in 0 1 2 3 4 5 6 7 8 9; do
+  for row in 0 1 2 3 4 5 6 7 8 9; do
+    sed "s/3/-1$column/g" "tiled/${row}_$column.tile" > "recoded/${row}_$column.tile"
+  done
+  merges="$merges --merge -1$column=3"
+done
+code=0
+"$PROGRAM" recoded --out merged.json > list 2> summary || code=$?
+[ "$code" -eq 1 ]
+"$PROGRAM" recoded --out merged.json $merges > list
+cmp whole.json merged.json
 
 # The cell at 600, 402 is in an outlier, on the seam between 2_2 and 2_3.
 awk 'NR == 3 { $1 = 8 } { print }' tiled/2_3.tile > misread

@@ -45,6 +45,14 @@ tail -n +2 specks.csv | cmp - planted
 [ "$(wc -l < planted)" -gt 60000 ]
 grep -qx "stitch: $(($(wc -l < planted))) specks removed" summary
 
+# Merged into the bed that it lies in, a misread cell is no speck. The others have the new codes.
+timeout 60 "$PROGRAM" misread --out merged.json --merge 9=3 --merge 5=4 --min-area 10 \
+  --specks specks.csv > list 2> summary
+"$PROGRAM" true --out true.json --merge 5=4 > list
+cmp true.json merged.json
+awk -F, -v OFS=, '$5 != 3 { $4 = 3; if ($5 == 5) $5 = 4; print }' planted > left
+tail -n +2 specks.csv | cmp - left
+
 # Each column is a speck, and only the first is settled, so each round reaches just one.
 mkdir stripes
 awk 'BEGIN {
