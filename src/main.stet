@@ -47,6 +47,10 @@ Options is cli.Cli {
 // Keeping a merged code keeps the unit that it's read as, or its patches would lose their
 // protection.
 fn Options.rule(self, merged: Merges) -> Rule? {
+  claim if result is some(rule) {
+    every code in @keep { rule.kept.has(merged.unit_of(code)) }
+  }
+
   Rule { min_area: (try @min_area).cells, kept: Set.of(@keep.map(code => merged.unit_of(code))) }
 }
 
@@ -119,6 +123,10 @@ fn leads_to(path: Path, file: io.Stat) -> Bool {
 }
 
 fn read_tile(folder: Path, name: Str, merged: Merges) -> Raster {
+  claim if succeeds {
+    any raster.parse(_) returned scanned { result == merged.apply(scanned) }
+  }
+
   text = io.read("{folder}/{name}") catch e { fail Failure.bad_input("{e}") }
   scanned = raster.parse(text) catch e { fail Failure.bad_input("{name}: {e}") }
   merged.apply(scanned)
@@ -166,6 +174,9 @@ fn run(folder: Path, out: Path, size: MapSize?, merged: Merges, rule: Rule?, csv
         and io.is_same_file(path, out) returned true
     }
   }
+
+  // With or without --min-area, each tile is read with these merges.
+  claim before read_tile(_, _, used) { identical(used, merged) }
 
   // Given a size, only a map of that size is saved or listed. No other map is held back.
   claim before io.save_or_print(_, _) {
@@ -241,6 +252,13 @@ fn main() -> u8 {
   // The size that's checked is the one that was given.
   claim before run(_, _, size, _, _, _) {
     any cli.read<Options>(_) returned given { given.size == size }
+  }
+
+  // So are the merges, and nothing is read or saved if they clash.
+  claim before run(_, _, _, used, _, _) {
+    any cli.read<Options>(_) returned given {
+      any Merges.new(pairs) returned made { pairs == given.merge and identical(used, made) }
+    }
   }
 
   options = cli.read<Options>("stitch") catch e { return cli.report(e) }

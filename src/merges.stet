@@ -1,4 +1,6 @@
 // Reads several codes as one unit.
+part proofs/merges
+
 import ./raster { Raster, Unit }
 
 // One code that's read as another. It's written as 13=3.
@@ -32,8 +34,23 @@ pub Clash is Shown {
 }
 
 pub fn Merges.new(given: [Merge]) -> Merges {
+  claim fails == has_clash(given)
+
+  // A FROM is read as its TO, and any other code as itself.
+  claim if succeeds {
+    every merge in given { result.unit_of(merge.from) == merge.to }
+  }
+
+  claim if succeeds {
+    every code: Unit {
+      result.unit_of(code) == code or any merge in given { merge.from == code }
+    }
+  }
+
   var new_codes = Map<Unit, Unit>()
-  for merge in given {
+  for count, merge in given {
+    invariant every from, to in new_codes { given[..count].has(Merge { from, to }) }
+
     if new_codes.get(merge.from) is some(first) and first != merge.to {
       fail Clash.two_targets(merge.from, first, merge.to)
     }
@@ -52,6 +69,20 @@ pub fn Merges.unit_of(self, code: Unit) -> Unit { @new_codes.get(code) else code
 
 // The tile with its new codes. If there are no merges, its cells aren't visited.
 pub fn Merges.apply(self, take tile: Raster) -> Raster {
+  claim result.width == (old tile).width and result.height == (old tile).height
+  claim every row in 0..result.height {
+    every column in 0..result.width {
+      result.unit(column, row) == @unit_of((old tile).unit(column, row))
+    }
+  }
+
   if not @new_codes.is_empty() { tile.recode(code => @unit_of(code)) }
   tile
+}
+
+// Whether a FROM has two TOs, or a code is both a FROM and a TO.
+spec fn has_clash(given: [Merge]) -> Bool {
+  any a in given {
+    any b in given { a.from == b.from and a.to != b.to or a.from == b.to }
+  }
 }

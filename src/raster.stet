@@ -36,6 +36,9 @@ pub fn Raster.unit(self, column: Int, row: Int) -> Unit {
 }
 
 pub fn Raster.recode(edit self, new_code: pure fn(Unit) -> Unit) {
+  claim @width == old @width and @height == old @height
+  claim @cells == (old @cells).map(code => new_code(code))
+
   for edit cell in @cells { cell = new_code(cell) }
 }
 
