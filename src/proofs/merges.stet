@@ -16,9 +16,6 @@ pub proof fn tiles_still_agree(
   require near.unit(a.0, a.1) == far.unit(b.0, b.1)
 
   claim merges.apply(near).unit(a.0, a.1) == merges.apply(far).unit(b.0, b.1)
-
-  prove merges.apply(near).unit(a.0, a.1) == merges.unit_of(near.unit(a.0, a.1))
-  prove merges.apply(far).unit(b.0, b.1) == merges.unit_of(far.unit(b.0, b.1))
 }
 
 // No segment passes between two neighboring cells whose codes were merged into one unit.
