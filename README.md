@@ -46,6 +46,28 @@ tiles were cut without the overlap and their facing cells agree.
 **Even with `--size`,** a map passes if its southeast tile is cut short inside its last code, so that
 12 is read as 1. A tile needs no final newline, so nothing shows that.
 
+## Merging codes
+
+`--merge FROM=TO` reads the code FROM as TO in every tile. Use it for a unit that some tiles have under
+a wrong code, or for units that you publish as one. The tile files aren't changed. This mends the
+example's broken contact:
+
+    tmp/main example --out tmp/contacts.geojson --merge 3=2
+
+Give it once for each code, in any order. Several codes may have the same TO, as in
+`--merge 42=41 --merge 43=41`, and repeating a pair is harmless. Each code is written as in a tile, so
+it may be negative, and neither has to be on the map.
+
+Merging comes first, so the contacts, the seam points and `--specks` all have the new codes. With
+`--min-area`, patches are measured after merging, and merging alone isn't counted as removing a speck.
+`--keep` with any of a merged unit's codes keeps that whole unit.
+
+The run exits with 2, and saves nothing, if a value isn't two codes with one `=` between them, a FROM
+has two different TOs, or a code is both a FROM and a TO. So in place of `--merge 3=2 --merge 2=1`,
+write `--merge 3=1 --merge 2=1`.
+
+On four cores, merging added about 0.04 s, and no memory, to a map of 64 million cells in 400 tiles.
+
 ## Removing specks
 
 `--min-area CELLS` removes whatever is too small to map, such as misread cells, before the contacts are
@@ -56,7 +78,7 @@ traced. The tile files aren't changed.
 A *patch* is all the cells of one unit that are connected by sides or corners, through any number of
 tiles. A shared cell counts once. Where tiles read it differently, each reading is a cell of its own,
 with neighbors only in the tiles that read it so. A *speck* is a patch of fewer than CELLS cells,
-measured before any change. All other cells are *settled*.
+measured before any speck is removed. All other cells are *settled*.
 
 Specks go in rounds. In a round, each one that shares a cell's side with settled cells takes, as a
 whole, the unit with which it shares the most such sides. A side that two tiles both show counts once,
@@ -127,7 +149,16 @@ Proved, for the workers:
   and otherwise never. That's proved of a replay of the steps on one thread, in
   src/proofs/workers.stet. That the real threads behave like the replay is only tested.
 
-Proved, for removing specks:
+Proved, for merging codes:
+
+- Pairs are refused exactly when a FROM has two TOs, or a code is both a FROM and a TO.
+- In each tile that's read, every FROM becomes its TO, and every other code stays as it is.
+- In a merged tile, no segment passes between two cells whose codes were merged into one unit. Tiles
+  that read a cell alike still do once they're merged.
+- The unit that a `--keep` code is read as is among the kept ones. That those are handed on to the
+  removal of specks, and that the merged tiles are the ones that get cleaned and traced, is only tested.
+
+Proved, for removing specks, of the tiles as they are after any merging:
 
 - Cells of one unit are in one patch if they touch in a tile, or are one cell that two tiles read
   alike. So no seam splits a patch, and tiles that read a cell alike still do afterward.
