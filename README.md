@@ -120,20 +120,23 @@ Each listed point says what `tile` has there and `neighbor` doesn't:
 
 ## How sure it is
 
+A run merges codes, removes specks, traces each tile, and stitches the seams. Most proofs are about one
+step by itself, with the tiles as the steps before it left them. So with `--merge` or `--min-area`, an
+empty list of seam points doesn't mean that the scans themselves agree. A *segment* is the part of a
+contact that lies in one tile.
+
 Proved, for tracing any tile:
 
 - Exactly one segment passes between each two neighboring cells that differ, and it has their two
   units. No segment passes between cells that are alike. That it passes there just once, and with
   each unit on the proper side, is only tested.
 - A segment closes, or each of its ends is on the tile's edge or at a junction. Tracing never panics.
-- Each step goes to another side of the square of four cells that's ahead, and on a checkerboard it
-  keeps the higher code in one piece.
+- Where two units meet as on a checkerboard, the higher code stays in one piece.
 
 Proved, for stitching any seam:
 
-- The ends that are collected from a tile's side are just those that its segments have there, which
-  is wherever the unit changes. A seam's job has its own two tiles' ends, and stitches the sides that
-  face each other.
+- A seam is stitched from the facing sides of its own two tiles. It gets just the segment ends that are
+  on those sides, and there's one wherever the unit changes.
 - Two ends are joined exactly when they have the same position and the same units, the same way
   round. An end is joined to at most one other, and joined segments have the same left and right.
 - Every other end goes on the seam's list, with its tile and its units. That list is empty exactly
@@ -141,10 +144,9 @@ Proved, for stitching any seam:
 
 Proved, for the workers:
 
-- A request for a seam is granted exactly when both tiles are traced and nobody has been granted it
-  before, and it claims no other seam.
-- A worker marks its tile as traced, asks for each of that tile's seams, and records each job's
-  outcome.
+- A worker marks its tile as traced, asks for each of that tile's seams, and stitches and records those
+  that it gets.
+- It gets a seam exactly when both tiles are traced and no worker has had that seam before.
 - With the tiles in any order, those steps stitch a seam exactly once if both of its tiles are traced,
   and otherwise never. That's proved of a replay of the steps on one thread, in
   src/proofs/workers.stet. That the real threads behave like the replay is only tested.
@@ -155,32 +157,32 @@ Proved, for merging codes:
 - In each tile that's read, every FROM becomes its TO, and every other code stays as it is.
 - In a merged tile, no segment passes between two cells whose codes were merged into one unit. Tiles
   that read a cell alike still do once they're merged.
-- The unit that a `--keep` code is read as is among the kept ones. That those are handed on to the
-  removal of specks, and that the merged tiles are the ones that get cleaned and traced, is only tested.
+- If a `--keep` code is merged, the unit that it becomes is marked as kept.
 
-Proved, for removing specks, of the tiles as they are after any merging:
+Proved, for removing specks:
 
 - Cells of one unit are in one patch if they touch in a tile, or are one cell that two tiles read
   alike. So no seam splits a patch, and tiles that read a cell alike still do afterward.
 - A cell of a kept unit never changes. Any other only changes if its patch was counted as fewer than
   CELLS cells, and that patch is then among the removed specks, with the cell's old and new units.
   Counting a patch's cells is only tested.
-- Of the sides that were counted for a speck, it picks the settled unit that has the most, or the lower
-  code in a tie. Counting the sides, and which round a speck is in, are only tested.
-- With `--specks`, no contact is written until the removed specks have been.
+- A speck takes the settled unit with which it shares the most sides, or the lower code in a tie. Only
+  picking that unit from the counts is proved. Counting the sides, the rounds, and that the speck ends up
+  with the unit that was picked, are only tested.
+- With `--specks`, that file is written before any contact is.
 
 Proved, for the whole map:
 
 - Each name in the folder that isn't hidden, and ends in `.tile` in any capitals, gets a place in the
   grid or stops the run, and no other file is refused as misnamed. That it's the place that the name
   gives, and that other files are never read, is only tested.
-- Tiles are refused as not lining up exactly when their sizes don't fit, and a seam's two tiles put
-  its first cell at the same point. No file is written before that test has passed.
+- Tiles are refused as not lining up exactly when their sizes don't fit together, and no file is written
+  until they do. A seam's two tiles put its first cell at the same point of the map.
 - The map's size runs from the northwest tile's first cell to the southeast tile's last. With `--size`,
   no file is written and no seam point is listed unless that's the size given, and if it is, the run
   goes on to save.
-- Segments are linked just as the joins say. Following the links uses each segment exactly once, never
-  stops short, and finds a ring exactly where there is one.
+- Segments are linked exactly where their ends were joined. Following the links uses each segment
+  exactly once, never stops short, and finds a ring exactly where there is one.
 
 Apart from those about tracing, the proofs say nothing of a run that panics.
 
@@ -189,13 +191,16 @@ tile's edge, and no end is joined twice.
 
 Only tested:
 
+- Handing things on from step to step: that your `--min-area` and `--keep` are the ones that are used,
+  that the merged and corrected tiles are the ones that are traced, and that each removed speck is counted
+  and gets its row in `--specks`.
 - That each tile is traced from its own file, and that its segments and size are kept in its place.
 - Numbering the map's segments, and turning the linked ones into contacts: their points, labels, order
   and reasons for stopping. So for the saved file as a whole, it's tested and not proved that each
   contact appears once and unbroken, with the right unit on each side.
 - Where a listed point is on the map, and gathering the seams' lists into one.
-- That a patch has no more than its connected cells, that every speck that can be reached is, and a
-  speck's position and order in the CSV.
+- That a patch has only cells that are connected, that every speck that a round can reach is removed,
+  and a speck's position and order in the CSV.
 - Reading the tiles, the numbers in their names and the values of the options.
 - Writing GeoJSON and CSV, the messages and the exit codes.
 - That `--out` and `--specks` never replace a tile, each other or the file that the list is printed to.
