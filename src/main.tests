@@ -475,6 +475,57 @@ test "an outcrop that a seam cuts is measured as a whole" with scenarios {
   })
 }
 
+// One outcrop of 6 cells, read under two codes.
+const outcrop_read_twice: [(Str, Str); 2] = [
+  ("0_0", "1 1 1/1 3 3/1 3 3/1 1 1"),
+  ("0_1", "1 1 1/13 13 1/13 13 1/1 1 1"),
+]
+
+test "an outcrop that's read under two codes stays, and its seam points are listed" with scenarios {
+  with_tiles(outcrop_read_twice, () => {
+    expect run_command("{command} --min-area 6") == CommandResult {
+      exit_code: 1,
+      stdout: "{header}2,0.5,unmatched_end,0_0.tile,0_1.tile,1,3\n"
+        + "2,0.5,unmatched_end,0_1.tile,0_0.tile,1,13\n"
+        + "2,2.5,unmatched_end,0_0.tile,0_1.tile,3,1\n"
+        + "2,2.5,unmatched_end,0_1.tile,0_0.tile,13,1\n",
+      stderr: "stitch: 0 specks removed\nstitch: 4 seam points couldn't be matched\n",
+    }
+
+    expect read_file("out.json") is some(saved) and saved.count("LineString") == 2
+  })
+}
+
+test "readings that are too small even together are each a speck" with scenarios {
+  with_tiles(outcrop_read_twice, () => {
+    expect run_command("{command} --min-area 7 --specks specks.csv")
+      == CommandResult { stdout: header, stderr: "stitch: 2 specks removed\n" }
+    expect read_file("specks.csv") == "{specks_header}1,1,4,3,1\n2,1,4,13,1\n"
+  })
+}
+
+test "readings are measured together through a chain of seams" with scenarios {
+  tiles = [
+    ("0_0", "1 1 1/1 3 3/1 1 1"),
+    ("0_1", "1 1 1/13 13 13/1 1 1"),
+    ("0_2", "1 1 1 1 1/3 3 1 6 1/1 1 1 1 1"),
+  ]
+  with_tiles(tiles, () => {
+    expect run_command("{command} --min-area 5") == CommandResult {
+      exit_code: 1,
+      stdout: "{header}2,0.5,unmatched_end,0_0.tile,0_1.tile,1,3\n"
+        + "2,0.5,unmatched_end,0_1.tile,0_0.tile,1,13\n"
+        + "2,1.5,unmatched_end,0_0.tile,0_1.tile,3,1\n"
+        + "2,1.5,unmatched_end,0_1.tile,0_0.tile,13,1\n"
+        + "4,0.5,unmatched_end,0_1.tile,0_2.tile,1,13\n"
+        + "4,0.5,unmatched_end,0_2.tile,0_1.tile,1,3\n"
+        + "4,1.5,unmatched_end,0_1.tile,0_2.tile,13,1\n"
+        + "4,1.5,unmatched_end,0_2.tile,0_1.tile,3,1\n",
+      stderr: "{one_removed}stitch: 8 seam points couldn't be matched\n",
+    }
+  })
+}
+
 test "a speck inside a speck goes in the second round" with scenarios {
   tiles = [
     ("0_0", "1 1 1/1 2 2/1 2 9"),
