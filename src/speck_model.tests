@@ -68,6 +68,23 @@ pub fn sides_of(scans: Scans, patches: [List<Reading>]) -> List<List<Int>> {
   }))
 }
 
+fn positions_of(cells: [Reading]) -> Set<(Int, Int)> { Set.of(cells.map(cell => (cell.y, cell.x))) }
+
+// Whether each patch counts as large. A small one gathers every small patch that has a position in
+// common with those gathered so far.
+pub fn count_as_large(patches: [List<Reading>], min_area: Int) -> List<Bool> {
+  small = patches.filter(cells => cells.size < min_area).map(cells => positions_of(cells))
+  patches.map(cells => {
+    var covered = positions_of(cells)
+    while covered.size < min_area {
+      joining = small.first_where(other => covered.has_any(other) and not covered.has_all(other))
+      covered.add_all(joining else return false)
+    }
+
+    true
+  })
+}
+
 // A speck that changed unit, as its row in the CSV.
 pub data Row { x: Int, y: Int, cells: Int, unit: Int, new_unit: Int }
 

@@ -107,6 +107,41 @@ test "only specks change, all tiles change a cell alike, and the rows account fo
   expect new_units.count((cell, unit) => cell.unit != unit) == result.rows().sum(row => row.cells)
 }
 
+test "readings that together cover the smallest area never lose a cell" (seed: u64, area: Area) {
+  scans = misread_map(seed)
+  new_units = Map.of_pairs(cleaned(texts_of(scans), area).outcomes(scans))
+  scanned = speck_model.patches_of(scans)
+  for patch, is_large in speck_model.count_as_large(scanned, area) {
+    if is_large {
+      expect scanned[patch].all(cell => new_units[cell] == cell.unit)
+    }
+  }
+}
+
+// This goes by the ground as it really is, and not by the rule for measuring.
+test "whatever codes the tiles read it under, a mappable outcrop never vanishes" (
+  seed: u64,
+  area: Area,
+) {
+  var rng = random.new(seed)
+  cells = random_map(edit rng)
+  scans = cut_at_random(edit rng, cells).map(strip => strip.map(scan => {
+    shift = 10 * rng.below(3)
+    Scan { ..scan, cells: scan.cells.map(row => row.map(unit => unit + shift)) }
+  }))
+
+  outcomes = cleaned(texts_of(scans), area).outcomes(scans)
+  intact = Set.of(outcomes
+    .filter(((cell, unit)) => cell.unit == unit)
+    .map(((cell, _)) => { (cell.y, cell.x) }))
+
+  for outcrop in speck_model.patches_of([[Scan { column: 0, row: 0, cells }]]) {
+    if outcrop.size >= area {
+      expect outcrop.count(cell => intact.has((cell.y, cell.x))) >= area
+    }
+  }
+}
+
 test "where all tiles agree, it doesn't matter how the map is cut" (seed: u64, area: Area) {
   var rng = random.new(seed)
   cells = random_map(edit rng)
