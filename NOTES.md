@@ -30,6 +30,8 @@
     its row in `--specks` if I gave that.
 14. No contact runs between two codes that were merged into one unit.
 15. Merging never makes two tiles disagree about a cell that they read alike.
+16. Small patches that are readings of one cell, through any chain of such cells, and that together
+    cover at least `--min-area` positions, never lose a cell. Their disagreement is still listed.
 
 ## Other rules that a user would notice
 
@@ -63,7 +65,8 @@
   removes.
 - `--min-area` may have leading zeros, and has to fit in a signed 64-bit number. A `--keep` code is
   written as in a tile. `--keep` and `--specks` are refused without `--min-area`.
-- Tiles that meet only at a corner share that cell too, so it counts once if they read it alike.
+- Tiles that meet only at a corner share that cell too, so it counts once if they read it alike. If they
+  don't, their small patches are measured together, even if another tile reads that cell as a large one.
 - Two tiles show the same side only if they read both of its cells alike. Otherwise each has a side of
   its own, and both count.
 - A speck may take the unit that it already has, from a speck that took it in an earlier round. It's

@@ -77,8 +77,16 @@ traced. The tile files aren't changed.
 
 A *patch* is all the cells of one unit that are connected by sides or corners, through any number of
 tiles. A shared cell counts once. Where tiles read it differently, each reading is a cell of its own,
-with neighbors only in the tiles that read it so. A *speck* is a patch of fewer than CELLS cells,
-measured before any speck is removed. All other cells are *settled*.
+with neighbors only in the tiles that read it so. A patch is *small* if it has fewer than CELLS cells,
+measured before any speck is removed, and otherwise *large*.
+
+Tiles may read one outcrop under several codes. So small patches that are different readings of one
+shared cell are measured together, through any chain of such cells, with each position counted once. If
+that makes CELLS or more, they all count as large, and their disagreement is listed. A large patch joins
+no chain, so a misread seam cell inside a large unit still goes. So does the small end of a large patch,
+if the next tile reads it under another code.
+
+A patch that counts as large is *settled*, and any other is a *speck*.
 
 Specks go in rounds. In a round, each one that shares a cell's side with settled cells takes, as a
 whole, the unit with which it shares the most such sides. A side that two tiles both show counts once,

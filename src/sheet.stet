@@ -84,6 +84,19 @@ pub fn Sheet.first_reading(self, cell: Cell) -> Cell {
   cell
 }
 
+// Returns the same cell in each earlier tile that has it, however that tile reads it.
+pub fn Sheet.earlier_readings(self, cell: Cell) -> List<Cell> {
+  var found = List<Cell>()
+  if @to_north(cell) is some(north) {
+    if @to_west(north) is some(northwest) { found.push(northwest) }
+    found.push(north)
+    if @to_east(north) is some(northeast) { found.push(northeast) }
+  }
+
+  if @to_west(cell) is some(west) { found.push(west) }
+  found
+}
+
 // Whether an earlier tile shows the side between these two cells, and reads both of them alike.
 pub fn Sheet.is_repeated_side(self, a: Cell, b: Cell) -> Bool {
   @reads_alike(@to_north(a), a) and @reads_alike(@to_north(b), b)

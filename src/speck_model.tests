@@ -93,7 +93,8 @@ pub fn clean(scans: Scans, min_area: Int, kept: [Int]) -> (Scans, List<Row>) {
   patches = patches_of(scans)
   sides = sides_of(scans, patches)
   var units = patches.map(cells => cells[0].unit)
-  var is_settled = patches.map(cells => cells.size >= min_area or kept.has(cells[0].unit))
+  is_large = count_as_large(patches, min_area)
+  var is_settled = List.filled_by(patches.size, patch => is_large[patch] or kept.has(units[patch]))
   loop {
     votes =
       sides.map(across => across.filter(other => is_settled[other]).map(other => units[other]))

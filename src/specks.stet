@@ -2,6 +2,7 @@
 import ./borders
 import ./geometry { Point }
 import ./grid { Place }
+import ./outcrops
 import ./patches { Patch }
 import ./raster { Raster, Unit }
 import ./rounds
@@ -16,10 +17,6 @@ pub data Removal { speck: Patch, new_unit: Unit }
 // `removed` is sorted by y, x and then unit. `new_units` has one for each of the map's runs.
 pub type Cleaned { pub readonly removed: List<Removal>, map: Sheet, new_units: List<Unit> }
   claim @new_units.size == @map.units.size
-
-fn is_speck(patch: Patch, rule: Rule) -> Bool {
-  patch.cells < rule.min_area and not rule.kept.has(patch.unit)
-}
 
 pub fn remove(take map: Sheet, rule: Rule) -> Cleaned {
   claim identical(result.map, map)
@@ -54,7 +51,12 @@ pub fn remove(take map: Sheet, rule: Rule) -> Cleaned {
   }
 
   found = patches.find(map)
-  at_first = found.all.map(patch => if is_speck(patch, rule) { none } else { some(patch.unit) })
+  is_large = outcrops.find_large(map, found, rule.min_area)
+  at_first = List.filled_by(found.all.size, number => {
+    unit = found.all[number].unit
+    if is_large[number] or rule.kept.has(unit) { some(unit) } else { none }
+  })
+
   settled = rounds.settle(at_first, borders.find(map, found))
   units = List.filled_by(found.all.size, number => settled[number] else found.all[number].unit)
 
@@ -66,7 +68,9 @@ pub fn remove(take map: Sheet, rule: Rule) -> Cleaned {
     }
 
     invariant every removal in removed {
-      removal.new_unit != removal.speck.unit and is_speck(removal.speck, rule)
+      removal.new_unit != removal.speck.unit
+        and removal.speck.cells < rule.min_area
+        and not rule.kept.has(removal.speck.unit)
     }
 
     if units[number] != speck.unit { removed.push(Removal { speck, new_unit: units[number] }) }
