@@ -166,6 +166,26 @@ test "--out doesn't replace a tile on a disk that ignores capitals" with scenari
   })
 }
 
+fn tile_name_refusal(option: Str) -> CommandResult {
+  refusal("{option} can't end in .tile, or be a link to a name that does")
+}
+
+test "--out doesn't replace another map's scan" with scenarios {
+  with_map(() => {
+    write_file("other/0_0.tile", "1 1\n3 3\n")
+    expect run_command("map --out other/0_0.tile") == tile_name_refusal("--out")
+    expect read_file("other/0_0.tile") == "1 1\n3 3\n"
+  })
+}
+
+test "--specks doesn't make a file that the next run would take for a tile" with scenarios {
+  with_map(() => {
+    expect run_command("{command} --min-area 2 --specks map/0_2.TILE")
+      == tile_name_refusal("--specks")
+    expect read_file("map/0_2.TILE") is none and read_file("out.json") is none
+  })
+}
+
 test "what a Mac leaves beside the tiles doesn't stop the run" with scenarios {
   with_map(() => {
     write_file("map/._0_0.tile", "Mac OS X\n")
