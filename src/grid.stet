@@ -163,10 +163,12 @@ pub spec fn is_seam_of(grid: Grid, seam: Seam) -> Bool {
   grid.has(seam.near) and grid.has(seam.far) and down >= 0 and across >= 0 and down + across == 1
 }
 
-// Whether the file isn't hidden, and its name ends in .tile in any mix of capitals.
-spec fn is_tile_file(name: [u8]) -> Bool {
+// A hidden file isn't a tile.
+spec fn is_tile_file(name: [u8]) -> Bool { ends_in_tile(name) and name[0] != '.' }
+
+// That's in any mix of capitals.
+pub spec fn ends_in_tile(name: [u8]) -> Bool {
   name.size >= 5
-    and name[0] != '.'
     and name[name.size - 5] == '.'
     and name[name.size - 4] is 't' | 'T'
     and name[name.size - 3] is 'i' | 'I'

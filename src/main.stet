@@ -165,6 +165,11 @@ fn run(folder: Path, out: Path, size: MapSize?, merged: Merges, rule: Rule?, csv
   claim before io.save_or_print(_, _) { Mosaic.new returned _ }
   claim never uses files except [files.read, io.save_or_print, io.remove]
 
+  // Nothing is saved under a tile's name, or through a link that was found to end at one.
+  claim before io.save_or_print(saved, _) {
+    saved is some(path) and not is_named_as_tile(path) and has_safe_end(path)
+  }
+
   // A file is only removed if it has just been saved as the specks, and turns out to be --out.
   claim before io.remove(gone, _) {
     any file_details.resolve_link(path) returned target {
@@ -241,6 +246,17 @@ fn run(folder: Path, out: Path, size: MapSize?, merged: Merges, rule: Rule?, csv
   }
 
   unmatched.size
+}
+
+spec fn is_named_as_tile(path: Path) -> Bool {
+  path.name() is some(name) and grid.ends_in_tile(name.bytes)
+}
+
+// Whether any links were followed to a name that isn't a tile's, or else couldn't be followed.
+spec fn has_safe_end(path: Path) -> Bool {
+  file_details.resolve_link(path) failed or any file_details.resolve_link(given) returned end {
+    given == path and not is_named_as_tile(end)
+  }
 }
 
 // Prints the message on standard error, with any control characters escaped, and returns the code.

@@ -1,5 +1,7 @@
 // These tests run the real main on a simulated machine.
+import file_details
 import json
+import system
 import server/scenarios { CommandResult, check_all_or_nothing, read_file, run_command, write_file }
 import ./geometry { Point }
 import ./model
@@ -183,6 +185,59 @@ test "--specks doesn't make a file that the next run would take for a tile" with
     expect run_command("{command} --min-area 2 --specks map/0_2.TILE")
       == tile_name_refusal("--specks")
     expect read_file("map/0_2.TILE") is none and read_file("out.json") is none
+  })
+}
+
+// A file to save to, and how many links lead from the name that's given to that file.
+data Target { folder: Folder, stem: Stem, ending: Ending, exists: Bool, links: LinkCount }
+
+type LinkCount = Int where 0 <= it <= 3
+
+table Folder | text: Str {
+  here       | "."
+  other_map  | "other"
+  like_tile  | "old.tile"
+}
+
+table Stem | text: Str {
+  place    | "0_0"
+  word     | "légende"
+  hidden   | ".0_0"
+  nothing  | ""
+}
+
+table Ending | text: Str    | is_tile: Bool {
+  small      | ".tile"      | true
+  capitals   | ".TILE"      | true
+  mixed      | ".tIlE"      | true
+  twice      | ".json.tile" | true
+  followed   | ".tile.json" | false
+  longer     | ".tiles"     | false
+  no_dot     | "_tile"      | false
+}
+
+test "a file is saved exactly when its name isn't a tile's, by any route" (target: Target)
+    with scenarios {
+  option = each("--out", "--specks")
+  file = "{target.folder.text}/{target.stem.text}{target.ending.text}"
+  with_map(() => {
+    write_file("{target.folder.text}/legend.txt", "")
+    if target.exists { write_file(file, "old") }
+    var given = copy file
+    for hop in 0..target.links {
+      file_details.make_symlink(system.any_path(given), "./link{hop}")
+      given = "link{hop}"
+    }
+
+    before = scenarios.main_host().edit_disk(disk => copy disk.files)
+    other = if option == "--out" { "--specks" } else { "--out" }
+    result = run_command("map --min-area 2 {option} {given} {other} result")
+    if target.ending.is_tile {
+      expect result == tile_name_refusal(option)
+      expect scenarios.main_host().edit_disk(disk => disk.files == before)
+    } else {
+      expect result.exit_code == 0 and read_file(file) is some(saved) and saved != "old"
+    }
   })
 }
 
