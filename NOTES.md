@@ -20,7 +20,8 @@
 7. The same map gives the same contacts, however it's cut into tiles and whichever worker is first.
 8. A file that isn't hidden, and whose name ends in `.tile` in any capitals, is either part of the map
    or stops the run. It's never left out without a word.
-9. Neither `--out` nor `--specks` ever replaces a tile, whatever the capitals of its name.
+9. Neither `--out` nor `--specks` ever replaces one of the map's tiles, or makes or replaces a file whose
+   name ends in `.tile`, in any capitals, in any folder.
 10. When I give a size, contacts and specks are saved only for a map of exactly that size.
 11. Once codes are merged, only specks change. A patch of at least `--min-area` cells, or of a kept
     unit, never loses a cell, however the seams cut it.
@@ -61,6 +62,8 @@
   wrong size, and so is an `--out` or a `--specks` that's refused or can't be looked at.
 - `--out` replaces an existing file, unless it's one of the tiles or the file that the list is
   printed to. A pipe or a terminal may take both, and gets the contacts first.
+- A hidden name that ends in `.tile` is refused as an output too. A folder on the way may have that ending.
+- A hard link to another map's tile isn't refused. It's replaced by a new file, so the tile is unharmed.
 - An interrupted save can leave a hidden file beside `--out` or `--specks`, which the next save there
   removes.
 - `--min-area` may have leading zeros, and has to fit in a signed 64-bit number. A `--keep` code is

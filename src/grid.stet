@@ -83,10 +83,14 @@ pub fn Grid.new(file_names: [Text]) -> Grid {
 fn stem_of(name: Str) -> Str? {
   claim (result is not none) == is_tile_file(name)
 
-  if name.starts_with(".") { return none }
-  ending = name.last_bytes(extension.size)
-  if not ending.equals_no_case_ascii(extension) { return none }
-  name.strip_suffix(ending)
+  if name.starts_with(".") or not has_tile_ending(name) { return none }
+  name.first_bytes(name.size - extension.size)
+}
+
+pub fn has_tile_ending(name: [u8]) -> Bool {
+  claim result == ends_in_tile(name)
+
+  name.last_items(extension.size).equals_no_case_ascii(extension)
 }
 
 fn parse_place(stem: Str) -> Place? {

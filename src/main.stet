@@ -91,10 +91,54 @@ fn check_target(product: Product, target: Path, folder: Path, layout: Grid) -> i
   existing
 }
 
+// Refuses to save under a name that's a tile's in any map.
+fn check_name(product: Product, target: Path, folder: Path, layout: Grid) {
+  is_tile = leads_to_tile_name(target) catch e { fail not_saved(product, e) }
+  if not is_tile { return }
+
+  // If it's one of this map's own tiles, the message says which.
+  _ = check_target(product, target, folder, layout) catch :write_failed(_) { none }
+  fail Failure.bad_input("{product.option} can't end in .tile, or be a link to a name that does")
+}
+
+// In a chain of links, this sees the first two names and the last. The limits in package.stet don't
+// let it read the links between those.
+fn leads_to_tile_name(target: Path) -> Bool {
+  if has_tile_name(target) { return true }
+  end = unless_dead_end(() => file_details.resolve_link(target))
+  if end is some(path) and has_tile_name(path) { return true }
+
+  // A descriptor such as /dev/fd/3 isn't resolved, and its link can't be read.
+  is_unresolved = end is none or end?.display() == target.display()
+  if is_unresolved and unless_dead_end(() => io.stat(target) is not none) == true {
+    return unless_dead_end(() => io.real_path(target)) is some(real) and grid.has_tile_ending(real)
+  }
+
+  unless_dead_end(() => file_details.link_target(target)) is some(next)
+    and grid.has_tile_ending(next)
+}
+
+fn has_tile_name(path: Path) -> Bool {
+  path.name() is some(name) and grid.has_tile_ending(name.bytes)
+}
+
+// Returns none if there's nothing to follow. If that stops the save too, the save reports it.
+fn unless_dead_end<T: Owned>(follow: fn() -> T fails io.Error) -> T? {
+  found = follow() catch e {
+    if e.reason is :missing | :not_folder | :invalid | :denied { return none }
+    fail e
+  }
+
+  found
+}
+
 fn one_file_for_both() -> Failure { :bad_input("--specks is the same file as --out") }
 
 // Checks where the contacts and the specks go. Returns whether that's one pipe or device.
 fn check_targets(out: Path, csv: Path?, folder: Path, layout: Grid) -> Bool {
+  check_name(:contacts, out, folder, layout)
+  if csv is some(given) { check_name(:specks, given, folder, layout) }
+
   at_out = check_target(:contacts, out, folder, layout)
   path = csv else return false
   match (at_out, check_target(:specks, path, folder, layout)) {

@@ -188,6 +188,32 @@ test "--specks doesn't make a file that the next run would take for a tile" with
   })
 }
 
+test "a tile's name is refused even where nothing could be saved" with scenarios {
+  (options, option) = each(
+    ("-o nowhere/0_0.tile", "--out"),
+    ("-o to_nowhere", "--out"),
+    ("-o map/legend.txt/0_0.tile", "--out"),
+    ("-o private.tile", "--out"),
+    ("-o new.tile/", "--out"),
+    ("-o private.json --min-area 2 --specks new.tile", "--specks"),
+  )
+  with_map(() => {
+    file_details.make_symlink("nowhere/0_0.tile", "to_nowhere")
+    scenarios.main_host().edit_disk(disk => { disk.denied = ["private.tile", "private.json"] })
+    expect run_command("map {options}") == tile_name_refusal(option)
+  })
+}
+
+test "a tile that's itself a link isn't written through" with scenarios {
+  with_map(() => {
+    write_file("other/scan", "old")
+    file_details.make_symlink("scan", "other/0_0.tile")
+    file_details.make_symlink("other/0_0.tile", "link")
+    expect run_command("map -o {each("other/0_0.tile", "link")}") == tile_name_refusal("--out")
+    expect read_file("other/scan") == "old"
+  })
+}
+
 // A file to save to, and how many links lead from the name that's given to that file.
 data Target { folder: Folder, stem: Stem, ending: Ending, exists: Bool, links: LinkCount }
 
