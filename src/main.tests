@@ -506,6 +506,23 @@ test "each --keep counts, even for a unit that isn't on the map" with scenarios 
   })
 }
 
+test "a small kept patch doesn't spread" with scenarios {
+  with_tiles([("0_0", "1 1 2 2/1 7 2 2")], () => {
+    expect run_command("{command} --min-area 5 --keep 7")
+      == CommandResult { stdout: header, stderr: "stitch: 0 specks removed\n" }
+    expect run_command("map -o plain.json").exit_code == 0
+    expect read_file("out.json") == read_file("plain.json")
+  })
+}
+
+test "the specks around a small kept patch go to the large unit beyond them" with scenarios {
+  with_tiles([("0_0", "1 1 9 8 7/1 1 9 8 8/1 1 9 9 9"), ("0_1", "7 1 1/1 1 1/1 1 1")], () => {
+    expect run_command("{command} --min-area 6 --keep 7 --specks specks.csv")
+      == CommandResult { stdout: header, stderr: "stitch: 2 specks removed\n" }
+    expect read_file("specks.csv") == "{specks_header}2,0,5,9,1\n3,0,3,8,1\n"
+  })
+}
+
 test "a thin dike that's connected by corners isn't a speck" with scenarios {
   with_tiles([("0_0", "2 5 5/5 2 5/5 5 2/5 5 5"), ("0_1", "5 5/5 5/5 5/5 5")], () => {
     expect run_command("{command} --min-area 3") == CommandResult {
