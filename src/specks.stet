@@ -41,6 +41,14 @@ pub fn remove(take map: Sheet, rule: Rule) -> Cleaned {
       and not rule.kept.has(removal.speck.unit)
   }
 
+  // A speck only takes a unit that some large patch has.
+  claim every removal in result.removed {
+    found = patches.find(map)
+    any number, is_large in outcrops.find_large(map, found, rule.min_area) {
+      is_large and found.all[number].unit == removal.new_unit
+    }
+  }
+
   // Tiles that read a cell alike still do, and cells of one unit that touch still have one unit.
   claim every a: Cell {
     every b: Cell {

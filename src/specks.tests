@@ -118,6 +118,31 @@ test "readings that together cover the smallest area never lose a cell" (seed: u
   }
 }
 
+test "a speck's new unit comes from a large patch, directly or through other specks" (
+  seed: u64,
+  area: Area,
+) {
+  scans = misread_map(seed)
+  scanned = speck_model.patches_of(scans)
+  kept = scanned[Int(seed % u64(scanned.size))][0].unit
+  new_units = Map.of_pairs(cleaned(texts_of(scans), area, [kept]).outcomes(scans))
+  units = scanned.map(cells => new_units[cells[0]])
+
+  // Follow each large patch's unit outward, across sides, and never through a small kept patch.
+  sides = speck_model.sides_of(scans, scanned)
+  var is_reached = speck_model.count_as_large(scanned, area)
+  for _ in scanned {
+    for patch, across in sides {
+      if scanned[patch][0].unit == kept { continue }
+      if across.any(other => is_reached[other] and units[other] == units[patch]) {
+        is_reached[patch] = true
+      }
+    }
+  }
+
+  for patch, cells in scanned { expect is_reached[patch] or units[patch] == cells[0].unit }
+}
+
 // This goes by the ground as it really is, and not by the rule for measuring.
 test "whatever codes the tiles read it under, a mappable outcrop never vanishes" (
   seed: u64,
