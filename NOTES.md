@@ -33,6 +33,8 @@
 15. Merging never makes two tiles disagree about a cell that they read alike.
 16. Small patches that are readings of one cell, through any chain of such cells, and that together
     cover at least `--min-area` positions, never lose a cell. Their disagreement is still listed.
+17. A speck never gets its unit from a kept patch that's too small to count as large, directly or through
+    other specks.
 
 ## Other rules that a user would notice
 

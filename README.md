@@ -90,7 +90,7 @@ that makes CELLS or more, they all count as large, and their disagreement is lis
 no chain, so a misread seam cell inside a large unit still goes. So does the small end of a large patch,
 if the next tile reads it under another code.
 
-A patch that counts as large is *settled*, and any other is a *speck*.
+A patch that counts as large is *settled*. Any other is a *speck*, unless its unit is kept.
 
 Specks go in rounds. In a round, each one that shares a cell's side with settled cells takes, as a
 whole, the unit with which it shares the most such sides. A side that two tiles both show counts once,
@@ -102,7 +102,9 @@ how many specks changed unit, as in `1 speck removed`. A cell that was misread o
 contact, may take the unit across that contact, and so still be listed.
 
 - `--keep CODE` protects a unit that's small but real: its patches are never specks. Give it once for
-  each such unit.
+  each such unit. A kept patch that doesn't count as large stays as it is, and gives its unit to no speck:
+  the sides shared with it don't count in any round. **So a speck that's wholly inside a small kept patch
+  stays.** A large kept patch takes in specks as any other does.
 - `--specks FILE` saves a CSV with the header `x,y,cells,unit,new_unit`. Each speck that changed unit has
   a row, at the westernmost cell of its northernmost row. Rows are sorted by y, x and then unit. FILE
   can't be a tile, the `--out` file or the file that the list is printed to. If it can't be saved, the

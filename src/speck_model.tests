@@ -93,14 +93,13 @@ pub fn clean(scans: Scans, min_area: Int, kept: [Int]) -> (Scans, List<Row>) {
   patches = patches_of(scans)
   sides = sides_of(scans, patches)
   var units = patches.map(cells => cells[0].unit)
-  is_large = count_as_large(patches, min_area)
-  var is_settled = List.filled_by(patches.size, patch => is_large[patch] or kept.has(units[patch]))
+  var is_settled = count_as_large(patches, min_area)
   loop {
     votes =
       sides.map(across => across.filter(other => is_settled[other]).map(other => units[other]))
     before = copy is_settled
     for patch, offered in votes {
-      if is_settled[patch] or offered.is_empty() { continue }
+      if is_settled[patch] or kept.has(units[patch]) or offered.is_empty() { continue }
       units[patch] = commonest(offered)
       is_settled[patch] = true
     }

@@ -5,7 +5,7 @@ import ./grid { Place }
 import ./outcrops
 import ./patches { Patch }
 import ./raster { Raster, Unit }
-import ./rounds
+import ./rounds { Standing }
 import ./sheet { Cell, Sheet }
 
 // What counts as a speck. The patches of a kept unit never do.
@@ -17,6 +17,10 @@ pub data Removal { speck: Patch, new_unit: Unit }
 // `removed` is sorted by y, x and then unit. `new_units` has one for each of the map's runs.
 pub type Cleaned { pub readonly removed: List<Removal>, map: Sheet, new_units: List<Unit> }
   claim @new_units.size == @map.units.size
+
+fn standing_of(unit: Unit, is_large: Bool, rule: Rule) -> Standing {
+  if is_large { :settled(unit) } else if rule.kept.has(unit) { :set_aside } else { :speck }
+}
 
 pub fn remove(take map: Sheet, rule: Rule) -> Cleaned {
   claim identical(result.map, map)
@@ -60,13 +64,14 @@ pub fn remove(take map: Sheet, rule: Rule) -> Cleaned {
 
   found = patches.find(map)
   is_large = outcrops.find_large(map, found, rule.min_area)
-  at_first = List.filled_by(found.all.size, number => {
-    unit = found.all[number].unit
-    if is_large[number] or rule.kept.has(unit) { some(unit) } else { none }
+  at_first = List.filled_by(
+    found.all.size,
+    number => standing_of(found.all[number].unit, is_large[number], rule),
+  )
+  at_last = rounds.settle(at_first, borders.find(map, found))
+  units = List.filled_by(found.all.size, number => {
+    if at_last[number] is :settled(unit) { unit } else { found.all[number].unit }
   })
-
-  settled = rounds.settle(at_first, borders.find(map, found))
-  units = List.filled_by(found.all.size, number => settled[number] else found.all[number].unit)
 
   var removed = List<Removal>()
   for number, speck in found.all {

@@ -66,9 +66,25 @@ test "a speck that takes its own unit isn't counted, but passes it on" {
   ]
 }
 
-test "a kept unit is settled, however small" {
-  expect cleaned([["7 1/1 1"]], 9, [7]).rows()
-    == [Row { x: 1, y: 0, cells: 3, unit: 1, new_unit: 7 }]
+test "a kept patch takes in specks only if it's large" {
+  expect cleaned([["7 1/1 1"]], 9, [7]).removed.is_empty()
+  expect cleaned([["7 7/7 1"]], 3, [7]).rows()
+    == [Row { x: 1, y: 1, cells: 1, unit: 1, new_unit: 7 }]
+}
+
+test "a kept patch takes in specks if it's large together with another reading" {
+  tiles: List<List<Text>> = [["1 7/7 7", "8 8/8 8"]]
+  expect cleaned(tiles, 5, [7]).rows() == [Row { x: 0, y: 0, cells: 1, unit: 1, new_unit: 7 }]
+  expect cleaned(tiles, 6, [7]).removed.is_empty()
+}
+
+test "a speck stays if it's wholly inside a small kept patch" {
+  expect cleaned([["7 7 7 1 1 1/7 9 7 1 1 1/7 7 7 1 1 1"]], 9, [7]).removed.is_empty()
+}
+
+test "a small kept patch's sides don't count, even if a large patch has its unit" {
+  expect cleaned([["7 7 9 9 9 7/7 7 9 9 9 7/7 8 8 8 8 8/7 7 8 8 8 8"]], 7, [7]).rows()
+    == [Row { x: 2, y: 0, cells: 6, unit: 9, new_unit: 8 }]
 }
 
 test "two readings of one cell are sorted by unit" {

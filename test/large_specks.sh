@@ -53,11 +53,11 @@ cmp true.json merged.json
 awk -F, -v OFS=, '$5 != 3 { $4 = 3; if ($5 == 5) $5 = 4; print }' planted > left
 tail -n +2 specks.csv | cmp - left
 
-# Each column is a speck, and only the first is settled, so each round reaches just one.
+# The first two columns are settled and each other one is a speck, so each round reaches just one.
 mkdir stripes
 awk 'BEGIN {
   for (y = 0; y < 2; y++) {
-    printf "7"
+    printf "7 7"
     for (x = 0; x < 300000; x++) printf " %d", x % 2
     print ""
   }
