@@ -561,6 +561,23 @@ test "with --min-area, a run is that of the model's corrected tiles" (seed: u64)
   })
 }
 
+test "an option that takes one value is refused if it's given twice" with scenarios {
+  (options, option) = each(
+    ("--out old --size 9x9 --size 2x2", "--size"),
+    ("--out old --size=2x2 --size 2x2", "--size"),
+    ("--out old --min-area 9 --specks new --min-area 2", "--min-area"),
+    ("--specks old --out new --min-area 2 --specks newer", "--specks"),
+    ("--out old --out new", "--out"),
+    ("--out new -o old", "--out"),
+    ("-o old -oold", "--out"),
+  )
+  with_tiles([("0_0", "1 1/2 2")], () => {
+    write_file("old", "old")
+    expect run_command("map {options}") == refusal("{option} was given twice (see --help)")
+    expect read_file("old") == "old" and read_file("new") is none and read_file("newer") is none
+  })
+}
+
 test "a bad option for specks is refused, and the message names it" with scenarios {
   bad_area = "--min-area must be a whole number from 1 to 2^63 - 1, in digits alone"
   (options, message) = each(
