@@ -17,6 +17,9 @@ was read as 2 in one tile and as 3 in the other, so it prints:
 It exits with 0 if everything matched, 1 if points are listed (the contacts are still saved), 2 for
 bad input or arguments, and 3 if output couldn't be written.
 
+Only `--merge` and `--keep` may be repeated. Any other option that's given twice is refused, even with
+the same value.
+
 So that no scan is lost, an `--out` or a `--specks` is refused if its name ends in `.tile`, in any
 capitals, or if it's a link that leads to such a name. That's so in any folder, whether or not the file
 exists. In a chain of three links or more, only the first two names and the last are looked at.

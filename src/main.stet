@@ -321,7 +321,7 @@ fn main() -> u8 {
     }
   }
 
-  options = cli.read<Options>("stitch") catch e { return cli.report(e) }
+  options = cli.read<Options>("stitch", reject_repeats: true) catch e { return cli.report(e) }
   merged = Merges.new(options.merge) catch clash { return report(2, "{clash}") }
   unmatched = run(
     options.tiles.path(),
