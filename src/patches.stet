@@ -144,7 +144,7 @@ spec fn mixes_no_units(groups: Groups, map: Sheet) -> Bool {
     and every run, unit in map.units { map.units.get(groups.root(run)) == unit }
 }
 
-spec fn splits_no_group(before: Groups, after: Groups) -> Bool {
+pub spec fn splits_no_group(before: Groups, after: Groups) -> Bool {
   every a in 0..before.count() {
     every b in 0..before.count() {
       if before.root(a) == before.root(b) { after.root(a) == after.root(b) }

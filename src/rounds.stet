@@ -22,7 +22,13 @@ pub fn settle(take patches: List<Standing>, borders: [List<Border>]) -> List<Sta
 
     // All of a round's specks choose before any of them is settled.
     chosen = waiting.filter_map(speck => (speck, try most_shared(borders[speck], patches)))
-    for (speck, unit) in chosen { patches[speck] = :settled(unit) }
+    prove every choice in chosen { patches.has(:settled(choice.1)) }
+    prove every choice in chosen { (old patches).has(:settled(choice.1)) }
+    for (speck, unit) in chosen {
+      invariant adds_no_unit(old patches, patches)
+
+      patches[speck] = :settled(unit)
+    }
 
     // Only their neighbors have anything new to choose from.
     var reached = Set<Int>()
@@ -44,6 +50,7 @@ pub fn settle(take patches: List<Standing>, borders: [List<Border>]) -> List<Sta
 // The unit whose settled cells share the most of these sides. A tie goes to the lower code.
 fn most_shared(borders: [Border], patches: [Standing]) -> Unit? {
   claim (result is none) == every border in borders { patches[border.neighbor] is not :settled(_) }
+  claim if result is some(chosen) { patches.has(:settled(chosen)) }
   claim if result is some(chosen) {
     borders.any(border => patches[border.neighbor] == :settled(chosen))
       and every border in borders {

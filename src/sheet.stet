@@ -64,11 +64,7 @@ pub fn Sheet.first_reading(self, cell: Cell) -> Cell {
   proved require @has(cell)
   claim @is_same_reading(result, cell)
   claim every other: Cell {
-    if @is_same_reading(other, cell) {
-      result == other
-        or result.place.row < other.place.row
-        or result.place.row == other.place.row and result.place.column < other.place.column
-    }
+    if @is_same_reading(other, cell) { result == other or comes_before(result.place, other.place) }
   }
 
   unit = @unit_at(cell)
@@ -86,6 +82,11 @@ pub fn Sheet.first_reading(self, cell: Cell) -> Cell {
 
 // Returns the same cell in each earlier tile that has it, however that tile reads it.
 pub fn Sheet.earlier_readings(self, cell: Cell) -> List<Cell> {
+  proved require @has(cell)
+  claim every other: Cell {
+    result.has(other) == (@is_same_cell(other, cell) and comes_before(other.place, cell.place))
+  }
+
   var found = List<Cell>()
   if @to_north(cell) is some(north) {
     if @to_west(north) is some(northwest) { found.push(northwest) }
@@ -161,11 +162,19 @@ pub spec fn Sheet.has(self, cell: Cell) -> Bool {
 
 // Whether both are one cell of the map, which their tiles read alike.
 pub spec fn Sheet.is_same_reading(self, a: Cell, b: Cell) -> Bool {
+  @is_same_cell(a, b) and @unit_at(a) == @unit_at(b)
+}
+
+// Whether both are one cell of the map, however their tiles read it.
+pub spec fn Sheet.is_same_cell(self, a: Cell, b: Cell) -> Bool {
   if not @has(a) or not @has(b) { return false }
   (first, second) = (@tile(a.place), @tile(b.place))
   is_same_line(b.place.column - a.place.column, a.column, first.width, b.column, second.width)
     and is_same_line(b.place.row - a.place.row, a.row, first.height, b.row, second.height)
-    and @unit_at(a) == @unit_at(b)
+}
+
+pub spec fn comes_before(a: Place, b: Place) -> Bool {
+  a.row < b.row or a.row == b.row and a.column < b.column
 }
 
 // Whether line `a` of one tile is line `b` of the tile that's `step` further on. Neighbors overlap

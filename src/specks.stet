@@ -25,7 +25,7 @@ fn standing_of(unit: Unit, is_large: Bool, rule: Rule) -> Standing {
 pub fn remove(take map: Sheet, rule: Rule) -> Cleaned {
   claim identical(result.map, map)
 
-  // A cell only changes if its unit isn't kept, and its patch was counted as too small and is
+  // A cell only changes if its unit isn't kept, and its patch doesn't count as large and is
   // listed.
   claim every run, unit in map.units {
     if result.new_units[run] != unit {
@@ -33,6 +33,7 @@ pub fn remove(take map: Sheet, rule: Rule) -> Cleaned {
       speck = found.all[found.of_run[run]]
       not rule.kept.has(unit)
         and speck.cells < rule.min_area
+        and not outcrops.find_large(map, found, rule.min_area)[found.of_run[run]]
         and speck.unit == unit
         and result.removed.has(Removal { speck, new_unit: result.new_units[run] })
     }
