@@ -23,6 +23,7 @@ pub fn find_large(map: Sheet, found: Patches, min_area: Int) -> List<Bool> {
   // What each patch adds to its outcrop. A position goes to the first small patch that has it.
   var shares = found.all.map(patch => patch.cells)
   for done, place in map.layout.places() {
+    // Each cell of the tiles so far is chained to its earlier readings, which covers every pair.
     invariant outcrops.count() == found.all.size and every cell: Cell {
       if map.has(cell) and map.layout.index_of(cell.place) < done {
         is_chained(outcrops, map, found, min_area, cell)

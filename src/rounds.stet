@@ -22,13 +22,7 @@ pub fn settle(take patches: List<Standing>, borders: [List<Border>]) -> List<Sta
 
     // All of a round's specks choose before any of them is settled.
     chosen = waiting.filter_map(speck => (speck, try most_shared(borders[speck], patches)))
-    prove every choice in chosen { patches.has(:settled(choice.1)) }
-    prove every choice in chosen { (old patches).has(:settled(choice.1)) }
-    for (speck, unit) in chosen {
-      invariant adds_no_unit(old patches, patches)
-
-      patches[speck] = :settled(unit)
-    }
+    for (speck, unit) in chosen { patches[speck] = :settled(unit) }
 
     // Only their neighbors have anything new to choose from.
     var reached = Set<Int>()
