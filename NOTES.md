@@ -2,9 +2,9 @@
 
 ## Open questions about the spec
 
-- What should `--keep 13` do beside `--merge 13=3`? For now it keeps the whole merged unit, as `--keep 3`
-  does, so that rule 11 holds and nothing that you protected is removed. The cost is that small patches
-  that were scanned as 3 stay too.
+- Should `--out a` be refused when the links go `a`, `b`, `c.tile`, `d`? Only a chain's first two names
+  and its last are looked at, so `d` is replaced. Seeing the others would take leave to read any file,
+  which package.stet doesn't give. Rule 9 holds either way.
 
 ## Rules that must always hold
 
@@ -18,8 +18,8 @@
 5. Every seam is stitched exactly once, and only after both of its tiles are traced.
 6. No contact appears twice in the output, and none is left out.
 7. The same map gives the same contacts, however it's cut into tiles and whichever worker is first.
-8. A file that isn't hidden, and whose name ends in `.tile` in any capitals, is either part of the map
-   or stops the run. It's never left out without a word.
+8. A file in the tile folder itself that isn't hidden, and whose name ends in `.tile` in any capitals, is
+   either part of the map or stops the run. It's never left out without a word.
 9. Neither `--out` nor `--specks` ever replaces one of the map's tiles, or makes or replaces a file whose
    name ends in `.tile`, in any capitals, in any folder.
 10. When I give a size, contacts and specks are saved only for a map of exactly that size.
@@ -62,8 +62,8 @@
 - A gap in the grid, or a tile that's damaged or doesn't line up, stops the run before anything is
   written. If several tiles are damaged, only one is named. Any of those is reported in place of a
   wrong size, and so is an `--out` or a `--specks` that's refused or can't be looked at.
-- `--out` replaces an existing file, unless it's one of the tiles or the file that the list is
-  printed to. A pipe or a terminal may take both, and gets the contacts first.
+- `--out` replaces an existing file, unless it's one of the tiles, has a tile's name, or is the file that
+  the list is printed to. A pipe or a terminal may take both, and gets the contacts first.
 - A hidden name that ends in `.tile` is refused as an output too. A folder on the way may have that ending.
 - A hard link to another map's tile isn't refused. It's replaced by a new file, so the tile is unharmed.
 - An interrupted save can leave a hidden file beside `--out` or `--specks`, which the next save there
@@ -77,11 +77,11 @@
 - A speck may take the unit that it already has, from a speck that took it in an earlier round. It's
   then settled, but isn't counted and has no row.
 - The count of specks is in digits alone. It's printed once the contacts are saved, before the list.
-- `--specks` replaces an existing file, unless it's one of the tiles, the file that the list is printed
-  to, or the `--out` file by any spelling. A pipe or a terminal may take all three, and gets the specks
-  first.
+- `--specks` replaces an existing file, unless `--out` couldn't, or it's the `--out` file by any spelling.
+  A pipe or a terminal may take all three, and gets the specks first.
 - The specks are saved before the contacts. If they can't be, `--out` is left as it was. If the contacts
   can't be, the new specks stay.
+- Two runs at once don't take turns, so one's contacts can end up beside the other's specks.
 - A run that exits with 2 leaves both files as they were. If only the disk can tell that two new names
   are one file, as when it ignores capitals, the specks are saved and then removed again.
 - `--merge` compares codes as numbers, so `02=+2` is refused as `2=2` is. A value can't have spaces.

@@ -22,7 +22,8 @@ the same value.
 
 So that no scan is lost, an `--out` or a `--specks` is refused if its name ends in `.tile`, in any
 capitals, or if it's a link that leads to such a name. That's so in any folder, whether or not the file
-exists. In a chain of three links or more, only the first two names and the last are looked at.
+exists. In a chain of three links or more, only the first two names and the last are looked at. They're
+looked at as the run begins, so don't change them while it runs.
 
 ## Tiles
 
@@ -32,7 +33,7 @@ least 2 by 2. Tiles in a row have the same height, and tiles in a column have th
 
 The `.tile` may be in any mix of capitals. A file with that ending and any other name stops the run,
 and files with other endings are skipped. So is every hidden file, whose name begins with a dot, such
-as the `._0_0.tile` that a Mac leaves on a shared disk.
+as the `._0_0.tile` that a Mac leaves on a shared disk. Subfolders are never read.
 
 A tile that's a link to outside its folder is refused, with "access is denied", so copy the scan in.
 
@@ -47,7 +48,7 @@ and 2 high, make `5x2`. If the tiles make any other size, the run gives both siz
 and nothing is saved or listed.
 
 **Without `--size`, an incomplete map may pass,** with exit code 0. That happens if the last row or
-column of tiles is missing, or the last tile of a map that's one tile wide has lost lines, or the
+column of tiles is missing, or a tile of a map that's one tile wide has lost lines, or the
 tiles were cut without the overlap and their facing cells agree.
 
 **Even with `--size`,** a map passes if its southeast tile is cut short inside its last code, so that
@@ -181,8 +182,13 @@ Proved, for removing specks:
 - Cells of one unit are in one patch if they touch in a tile, or are one cell that two tiles read
   alike. So no seam splits a patch, and tiles that read a cell alike still do afterward.
 - A cell of a kept unit never changes. Any other only changes if its patch was counted as fewer than
-  CELLS cells, and that patch is then among the removed specks, with the cell's old and new units.
-  Counting a patch's cells is only tested.
+  CELLS cells and doesn't count as large. That patch is then among the removed specks, with the cell's old
+  and new units.
+- Small patches that are readings of one cell count as large together or not at all, and so does a chain
+  of them. Counting a patch's cells and a chain's positions is only tested, and so it's only tested that a
+  chain of CELLS positions does count as large.
+- A speck's new unit is that of some patch that counts as large. That it comes from such a patch by way
+  of specks alone, and never from a small kept patch of the same unit, is only tested.
 - A speck takes the settled unit with which it shares the most sides, or the lower code in a tie. Only
   picking that unit from the counts is proved. Counting the sides, the rounds, and that the speck ends up
   with the unit that was picked, are only tested.
@@ -198,6 +204,9 @@ Proved, for the whole map:
 - The map's size runs from the northwest tile's first cell to the southeast tile's last. With `--size`,
   no file is written and no seam point is listed unless that's the size given, and if it is, the run
   goes on to save.
+- Nothing is saved to a path whose name ends in `.tile`, in any capitals. Before a save, the path's links
+  are followed, and it's refused if they're found to end at such a name. What happens when they can't be
+  followed, or the path is a descriptor such as `/dev/fd/3`, is only tested.
 - Segments are linked exactly where their ends were joined. Following the links uses each segment
   exactly once, never stops short, and finds a ring exactly where there is one.
 
@@ -218,9 +227,11 @@ Only tested:
 - Where a listed point is on the map, and gathering the seams' lists into one.
 - That a patch has only cells that are connected, that every speck that a round can reach is removed,
   and a speck's position and order in the CSV.
-- Reading the tiles, the numbers in their names and the values of the options.
+- Reading the tiles, the numbers in their names and the values of the options, and refusing a repeated
+  option.
 - Writing GeoJSON and CSV, the messages and the exit codes.
-- That `--out` and `--specks` never replace a tile, each other or the file that the list is printed to.
+- That `--out` and `--specks` never replace one of the map's tiles under another name, each other or the
+  file that the list is printed to.
 - That the result, with its specks, is the same however the map is cut, and that it's the same in many
   simulated orders of the workers.
 - That a crash or a full disk leaves each of the two files old or new.

@@ -1,5 +1,8 @@
 # Reviews
 
+The owner has decided all 11 questions below. Numbers 1, 6, 8 and 10 were faults, and are fixed. The
+others stay as they're described.
+
 ## 2027-01-07, at 70b5e7c
 
 **No bug found.** All of this was tried on the built program:
