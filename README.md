@@ -20,6 +20,10 @@ bad input or arguments, and 3 if output couldn't be written.
 Only `--merge` and `--keep` may be repeated. Any other option that's given twice is refused, even with
 the same value.
 
+`--out` and `--specks` replace an existing file, unless it's one of the tiles or the file that the list
+is printed to. They can't be the same file, by any spelling. A run that exits with 2 leaves both as they
+were.
+
 So that no scan is lost, an `--out` or a `--specks` is refused if its name ends in `.tile`, in any
 capitals, or if it's a link that leads to such a name. That's so in any folder, whether or not the file
 exists. In a chain of three links or more, only the first two names and the last are looked at. They're
@@ -38,7 +42,7 @@ as the `._0_0.tile` that a Mac leaves on a shared disk. Subfolders are never rea
 A tile that's a link to outside its folder is refused, with "access is denied", so copy the scan in.
 
 **Neighbors overlap by one cell.** A tile's last column is the first of the tile to its east, and its
-last row is the first of the tile to its south.
+last row is the first of the tile to its south. Tiles that only abut have to be cut again.
 
 ## Checking the map's size
 
@@ -135,6 +139,13 @@ Each listed point says what `tile` has there and `neighbor` doesn't:
 - `unmatched_end` is a contact's end. `unit_before` is to its north or west along the seam, and
   `unit_after` is to its south or east.
 - `different_unit` means that neither tile has a contact on the seam, but their units differ.
+
+## Limits
+
+- A diagonal unit that's one cell wide is drawn as loose cells if its code is lower than its host's, even
+  with `--min-area`. `--merge` can bring that about.
+- A speck may take a no-data code, such as -9999, since every code is a unit.
+- Two runs at once with the same outputs can leave one's contacts beside the other's specks.
 
 ## How sure it is
 
