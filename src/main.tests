@@ -321,6 +321,7 @@ test "the lowest and highest codes are units like any others" with scenarios {
 test "bad tiles are named, and the old contacts are kept" with scenarios {
   (name, text, message) = each(
     ("0_1", "1 1\n7 x\n", "0_1.tile: line 2: code 2 isn't a 64-bit whole number"),
+    ("0_1", "1 1\n\n2 Qal\n", "0_1.tile: line 3: code 2 isn't a 64-bit whole number"),
     ("0_1", "1 1\n7\n", "0_1.tile: line 2: expected 2 codes, but found 1"),
     ("0_1", "", "0_1.tile: a tile needs at least 2 rows and 2 columns"),
     ("0_1", "1 1\n7 1\n", "0_1.tile has 2 rows, but 0_0.tile has 4"),
@@ -459,10 +460,7 @@ test "whatever keeps the contacts from being saved, it says so and exits with 3"
       if out == "out.json" { disk.free_bytes = 0 }
     })
 
-    expect run_command("map -o {out}") == CommandResult {
-      exit_code: 3,
-      stderr: "stitch: the contacts weren't saved: \"{out}\": {reason}\n",
-    }
+    expect run_command("map -o {out}") == failed_save("contacts", out, reason)
   })
 }
 
@@ -740,11 +738,8 @@ test "if the specks can't be saved, it exits with 3 and leaves --out as it was" 
       if csv == "full.csv" { disk.free_bytes = 0 }
     })
 
-    expect run_command("{command} --min-area 2 --specks {csv}") == CommandResult {
-      exit_code: 3,
-      stderr: "stitch: the specks weren't saved: \"{csv}\": {reason}\n",
-    }
-
+    expect run_command("{command} --min-area 2 --specks {csv}")
+      == failed_save("specks", csv, reason)
     expect read_file("out.json") == before
   })
 }
@@ -860,4 +855,92 @@ test "with --merge, a run is that of tiles that were edited by hand" (seed: u64)
       run_command("map -o merged.json {merging}{cleaning.replace("specks.csv", "merged.csv")}")
     expect (result, read_file("merged.json"), read_file("merged.csv")) == expected
   })
+}
+
+test "a tile's spacing, byte-order mark and leading zeros make no difference" with scenarios {
+  with_tiles([("0_0", "\u{feff}1\t1 1\r\n\r\n2  2 2"), ("00_01", "1 1/3 3/")], () => {
+    expect run_command("map -o out.json") == CommandResult {
+      exit_code: 1,
+      stdout: "{header}2,0.5,unmatched_end,0_0.tile,00_01.tile,1,2\n"
+        + "2,0.5,unmatched_end,00_01.tile,0_0.tile,1,3\n",
+      stderr: "stitch: 2 seam points couldn't be matched\n",
+    }
+  })
+}
+
+test "seams between blank tiles of different units are listed seam by seam" with scenarios {
+  tiles = [("0_0", "1 1/1 1"), ("0_1", "2 2/2 2"), ("1_0", "3 3/3 3"), ("1_1", "3 3/3 3")]
+  with_tiles(tiles, () => {
+    expect run_command(command) == CommandResult {
+      exit_code: 1,
+      stdout: "{header}1,0,different_unit,0_0.tile,0_1.tile,1,1\n"
+        + "1,0,different_unit,0_1.tile,0_0.tile,2,2\n"
+        + "0,1,different_unit,0_0.tile,1_0.tile,1,1\n"
+        + "0,1,different_unit,1_0.tile,0_0.tile,3,3\n"
+        + "1,1,different_unit,0_1.tile,1_1.tile,2,2\n"
+        + "1,1,different_unit,1_1.tile,0_1.tile,3,3\n",
+      stderr: "stitch: 6 seam points couldn't be matched\n",
+    }
+  })
+}
+
+test "a subfolder's tiles aren't part of the map" with scenarios {
+  with_tiles([("0_0", "1 1 1/2 2 2"), ("more/0_1", "1 1 1/3 3 3")], () => {
+    write_file("map/legend.txt", "1 granite\n")
+    expect run_command("{command} --size 3x2") == CommandResult { stdout: header }
+  })
+}
+
+test "a kept unit's misread seam cells are listed under its new code" with scenarios {
+  west = "1 1 1/1 1 13/1 1 1/1 1 3/1 1 1"
+  east = "1 1 1/1 1 1/1 7 1/1 1 1/1 1 1"
+  with_tiles([("0_0", west), ("0_1", east)], () => {
+    expect run_command("{command} --merge 13=3 --min-area 2 --keep 13") == CommandResult {
+      exit_code: 1,
+      stdout: "{header}2,0.5,unmatched_end,0_0.tile,0_1.tile,1,3\n"
+        + "2,1.5,unmatched_end,0_0.tile,0_1.tile,3,1\n"
+        + "2,2.5,unmatched_end,0_0.tile,0_1.tile,1,3\n"
+        + "2,3.5,unmatched_end,0_0.tile,0_1.tile,3,1\n",
+      stderr: "{one_removed}stitch: 4 seam points couldn't be matched\n",
+    }
+  })
+}
+
+test "a speck may take a no-data code" with scenarios {
+  with_tiles([("0_0", "-9999 -9999 -9999/-9999 7 -9999/1 1 1")], () => {
+    expect run_command("{command} --min-area 2 --specks specks.csv")
+      == CommandResult { stdout: header, stderr: one_removed }
+    expect read_file("specks.csv") == "{specks_header}1,1,1,7,-9999\n"
+  })
+}
+
+test "a thin dike that's merged to a lower code than its host's is drawn as loose cells"
+    with scenarios {
+  (merging, rings) = each(("", 1), (" --merge 13=3", 3))
+  with_tiles([("0_0", "5 5 5 5 5/5 13 5 5 5/5 5 13 5 5/5 5 5 13 5/5 5 5 5 5")], () => {
+    expect run_command(command + merging + each("", " --min-area 3")).exit_code == 0
+    expect read_file("out.json") is some(saved) and saved.count("LineString") == rings
+  })
+}
+
+test "a tile's name is reported first, and otherwise --out comes before --specks" with scenarios {
+  (out, csv, expected) = each(
+    ("new.tile", "newer.tile", tile_name_refusal("--out")),
+    ("new.tile", "map/0_1.tile", tile_name_refusal("--out")),
+    ("new.tile", "private.csv", tile_name_refusal("--out")),
+    ("map/0_0.tile", "new.tile", refusal("--out would overwrite the tile 0_0.tile")),
+    ("private.json", "map/0_1.tile", refusal("--specks would overwrite the tile 0_1.tile")),
+    ("private.json", "private.csv", failed_save("contacts", "private.json", "access is denied")),
+  )
+  with_map(() => {
+    scenarios.main_host().edit_disk(disk => { disk.denied = ["private.json", "private.csv"] })
+    expect run_command("map -o {out} --min-area 2 --specks {csv}") == expected
+  })
+}
+
+fn failed_save(product: Str, path: Str, reason: Str) -> CommandResult {
+  CommandResult {
+    exit_code: 3,
+    stderr: "stitch: the {product} weren't saved: \"{path}\": {reason}\n",
+  }
 }
