@@ -2,13 +2,15 @@
 //   [--min-area CELLS [--keep CODE]... [--specks FILE]]
 //
 // Reads the tiles, saves the map's contacts, and prints the seam points that couldn't be matched.
+part command/options, command/pipeline
+
 import cli
 import cores
 import file_details
 import io
 import system
 import ./contacts
-import ./grid { Grid }
+import ./grid { Grid, Place }
 import ./map_size { MapSize }
 import ./merges { Merge, Merges }
 import ./min_area { MinArea }
@@ -20,39 +22,6 @@ import ./runs
 import ./sheet { Sheet }
 import ./specks { Removal, Rule }
 import ./workers { Survey }
-
-// Traces a tiled geologic map's contacts, and prints the seam points that couldn't be matched.
-data Options {
-  tiles: cli.File,     // a folder of ROW_COLUMN.tile files, which overlap by one cell
-  out: cli.File,       // where to save the contacts, as GeoJSON
-  size: MapSize?,      // refuse the map unless it has this size in cells, counting shared ones once
-  merge: List<Merge>,  // read the code FROM as TO in every tile
-  min_area: MinArea?,  // remove specks, which are patches of fewer cells than this
-  keep: List<Unit>,    // never take this unit's patches for specks
-  specks: cli.File?,   // where to list the specks that were removed, as CSV
-}
-  where keep.is_empty() or min_area is not none, "--keep needs --min-area",
-    specks is none or min_area is not none, "--specks needs --min-area"
-
-Options is cli.Cli {
-  tiles as "TILES",
-  out as "-o --out FILE",
-  size as "--size WIDTHxHEIGHT",
-  merge as "--merge FROM=TO",
-  min_area as "--min-area CELLS",
-  keep as "--keep CODE",
-  specks as "--specks FILE"
-}
-
-// Keeping a merged code keeps the unit that it's read as, or its patches would lose their
-// protection.
-fn Options.rule(self, merged: Merges) -> Rule? {
-  claim if result is some(rule) {
-    every code in @keep { rule.kept.has(merged.unit_of(code)) }
-  }
-
-  Rule { min_area: (try @min_area).cells, kept: Set.of(@keep.map(code => merged.unit_of(code))) }
-}
 
 // The ways that a run can fail. Each one holds the message for the user.
 type Failure = bad_input(Text) | write_failed(Text)
@@ -69,13 +38,13 @@ fn not_saved(product: Product, problem: io.Error) -> Failure {
 
 // Refuses to save over a file that the run itself needs: a tile, or the one that gets the list.
 // Returns what's there now.
-fn check_target(product: Product, target: Path, folder: Path, layout: Grid) -> io.Stat? {
+fn check_target(product: Product, target: Path, folder: TileFolder) -> io.Stat? {
   found = io.stat(target) catch e { fail not_saved(product, e) }
   existing = try found
 
-  for place in layout.places() {
-    name = layout.name_of(place)
-    is_tile = leads_to("{folder}/{name}", existing) catch e { fail Failure.bad_input("{e}") }
+  for place in folder.layout.places() {
+    name = folder.layout.name_of(place)
+    is_tile = leads_to(folder.path_of(place), existing) catch e { fail Failure.bad_input("{e}") }
     if is_tile {
       fail Failure.bad_input("{product.option} would overwrite the tile {name}")
     }
@@ -92,12 +61,12 @@ fn check_target(product: Product, target: Path, folder: Path, layout: Grid) -> i
 }
 
 // Refuses to save under a name that's a tile's in any map.
-fn check_name(product: Product, target: Path, folder: Path, layout: Grid) {
+fn check_name(product: Product, target: Path, folder: TileFolder) {
   is_tile = leads_to_tile_name(target) catch e { fail not_saved(product, e) }
   if not is_tile { return }
 
   // If it's one of this map's own tiles, the message says which.
-  _ = check_target(product, target, folder, layout) catch :write_failed(_) { none }
+  _ = check_target(product, target, folder) catch :write_failed(_) { none }
   fail Failure.bad_input("{product.option} can't end in .tile, or be a link to a name that does")
 }
 
@@ -135,13 +104,13 @@ fn unless_dead_end<T: Owned>(follow: fn() -> T fails io.Error) -> T? {
 fn one_file_for_both() -> Failure { :bad_input("--specks is the same file as --out") }
 
 // Checks where the contacts and the specks go. Returns whether that's one pipe or device.
-fn check_targets(out: Path, csv: Path?, folder: Path, layout: Grid) -> Bool {
-  check_name(:contacts, out, folder, layout)
-  if csv is some(given) { check_name(:specks, given, folder, layout) }
+fn check_targets(out: Path, csv: Path?, folder: TileFolder) -> Bool {
+  check_name(:contacts, out, folder)
+  if csv is some(given) { check_name(:specks, given, folder) }
 
-  at_out = check_target(:contacts, out, folder, layout)
+  at_out = check_target(:contacts, out, folder)
   path = csv else return false
-  match (at_out, check_target(:specks, path, folder, layout)) {
+  match (at_out, check_target(:specks, path, folder)) {
     (some(first), some(second)) if first.is_same_file(second) => {
       if first.kind is :file { fail one_file_for_both() }
       true
@@ -164,30 +133,6 @@ fn is_same_new_file(first: Path, second: Path) -> Bool {
 
 fn leads_to(path: Path, file: io.Stat) -> Bool {
   io.stat(path) is some(found) and found.is_same_file(file)
-}
-
-fn read_tile(folder: Path, name: Str, merged: Merges) -> Raster {
-  claim if succeeds {
-    any raster.parse(_) returned scanned { result == merged.apply(scanned) }
-  }
-
-  text = io.read("{folder}/{name}") catch e { fail Failure.bad_input("{e}") }
-  scanned = raster.parse(text) catch e { fail Failure.bad_input("{name}: {e}") }
-  merged.apply(scanned)
-}
-
-// Traces and stitches the tiles without their specks, and returns the specks that were removed.
-fn survey_cleaned(
-  folder: Path,
-  layout: Grid,
-  merged: Merges,
-  rule: Rule,
-) -> (Survey, List<Removal>) {
-  tiles =
-    cores.map(layout.places(), place => runs.pack(read_tile(folder, layout.name_of(place), merged)))
-  map = Sheet.new(layout, tiles) catch e { fail Failure.bad_input("{e}") }
-  cleaned = specks.remove(map, rule)
-  (workers.survey(layout, place => cleaned.tile(place)), cleaned.removed)
 }
 
 fn save_specks(csv: Path, out: Path, removed: [Removal]) {
@@ -225,7 +170,7 @@ fn run(folder: Path, out: Path, size: MapSize?, merged: Merges, rule: Rule?, csv
   }
 
   // With or without --min-area, each tile is read with these merges.
-  claim before read_tile(_, _, used) { identical(used, merged) }
+  claim before TileFolder.read_tile(_, _, used) { identical(used, merged) }
 
   // Given a size, only a map of that size is saved or listed. No other map is held back.
   claim before io.save_or_print(_, _) {
@@ -240,7 +185,7 @@ fn run(folder: Path, out: Path, size: MapSize?, merged: Merges, rule: Rule?, csv
   // Given --specks, the removed specks are written, and saved before --out is touched unless one
   // stream takes both.
   claim before output.write_removals(written, _) {
-    any survey_cleaned(_, _, _, _) returned cleaned { written == cleaned.1 } or rule is none
+    any survey_cleaned(_, _, _) returned cleaned { written == cleaned.1 } or rule is none
   }
 
   claim before output.write_contacts(_, _) { csv is none or output.write_removals returned _ }
@@ -254,21 +199,10 @@ fn run(folder: Path, out: Path, size: MapSize?, merged: Merges, rule: Rule?, csv
       and any mismatches.list(_) returned listed { result == listed.size }
   }
 
-  layout = Grid.new(io.list_names(folder)) catch e { fail Failure.bad_input("{e}") }
-  is_one_stream = check_targets(out, csv, folder, layout)
-  (survey, removed) = if rule is some(given) {
-    survey_cleaned(folder, layout, merged, given)
-  } else {
-    traced = workers.survey(layout, place => read_tile(folder, layout.name_of(place), merged))
-    (traced, List<Removal>())
-  }
-
-  map = Mosaic.new(layout, survey) catch e { fail Failure.bad_input("{e}") }
-  if size is some(stated) and stated != map.size {
-    fail Failure.bad_input(
-      "the tiles make {map.size}, but --size is {stated} (neighbors overlap by one cell)"
-    )
-  }
+  tiles = TileFolder.open(folder)
+  is_one_stream = check_targets(out, csv, tiles)
+  Stitched { map, removed } = stitch_tiles(tiles, merged, rule)
+  check_size(map.size, size)
 
   // A pipe that takes both is opened just once, since its reader stops when it's closed.
   if csv is some(path) and not is_one_stream { save_specks(path, out, removed) }
