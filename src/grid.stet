@@ -88,7 +88,7 @@ fn stem_of(name: Str) -> Str? {
 }
 
 pub fn has_tile_ending(name: [u8]) -> Bool {
-  claim result == ends_in_tile(name)
+  claim result == has_tile_ending_spec(name)
 
   name.last_items(extension.size).equals_no_case_ascii(extension)
 }
@@ -168,10 +168,10 @@ pub spec fn is_seam_of(grid: Grid, seam: Seam) -> Bool {
 }
 
 // A hidden file isn't a tile.
-spec fn is_tile_file(name: [u8]) -> Bool { ends_in_tile(name) and name[0] != '.' }
+spec fn is_tile_file(name: [u8]) -> Bool { has_tile_ending_spec(name) and name[0] != '.' }
 
 // That's in any mix of capitals.
-pub spec fn ends_in_tile(name: [u8]) -> Bool {
+pub spec fn has_tile_ending_spec(name: [u8]) -> Bool {
   name.size >= 5
     and name[name.size - 5] == '.'
     and name[name.size - 4] is 't' | 'T'
