@@ -2,7 +2,7 @@
 //   [--min-area CELLS [--keep CODE]... [--specks FILE]]
 //
 // Reads the tiles, saves the map's contacts, and prints the seam points that couldn't be matched.
-part command/options, command/pipeline, command/targets
+part command/options, command/pipeline, command/saving, command/targets
 
 import cli
 import cores
@@ -23,92 +23,92 @@ import ./sheet { Sheet }
 import ./specks { Removal, Rule }
 import ./workers { Survey }
 
-// The ways that a run can fail. Each one holds the message for the user.
-type Failure = bad_input(Text) | write_failed(Text)
+// Only `Outputs.save` changes a file or writes either product, so its claims cover the whole run.
+claim never uses files except [files.read, Outputs.save]
+claim never uses output.write_removals except [Outputs.save]
+claim never uses output.write_contacts except [Outputs.save]
 
-fn save_specks(csv: Path, out: Path, removed: [Removal]) {
-  io.save_or_print(csv, add => output.write_removals(removed, add)) catch e {
-    fail Product.specks.not_saved(e)
-  }
+// Nothing is saved under a tile's name, or through a link that was found to end at one.
+claim before io.save_or_print(saved, _) {
+  saved is some(path) and not has_tile_name_spec(path) and has_safe_end(path)
+}
 
-  // On a disk that ignores capitals, two new names only turn out to be one file once it's made.
-  is_out = io.is_same_file(csv, out) catch e { fail Product.contacts.not_saved(e) }
-  if is_out {
-    io.remove(file_details.resolve_link(csv)) catch e { fail Product.contacts.not_saved(e) }
-    fail one_file_for_both()
+// No file is written until every tile has been read and found to line up, and the map has the size
+// that was given.
+claim before io.save_or_print(_, _) {
+  Mosaic.new returned _ and any cli.read<Options>(_) returned given {
+    every Mosaic.new(_, _) returned made { given.size is none or given.size == made.size }
   }
 }
 
-// Returns how many seam points couldn't be matched.
-fn run(folder: Path, out: Path, size: MapSize?, merged: Merges, rule: Rule?, csv: Path?) -> Int {
-  // No file is written until every tile has been read, and found to line up.
-  claim before io.save_or_print(_, _) { Mosaic.new returned _ }
-  claim never uses files except [files.read, io.save_or_print, io.remove]
+// With or without --min-area, each tile is read with the merges that were given.
+claim before TileFolder.read_tile(_, _, used) {
+  any cli.read<Options>(_) returned given {
+    any Merges.new(pairs) returned made { pairs == given.merge and identical(used, made) }
+  }
+}
 
-  // Nothing is saved under a tile's name, or through a link that was found to end at one.
-  claim before io.save_or_print(saved, _) {
-    saved is some(path) and not has_tile_name_spec(path) and has_safe_end(path)
+// The ways that a run can fail. Each one holds the message for the user.
+type Failure = bad_input(Text) | write_failed(Text)
+
+fn main() -> u8 {
+  claim before run(options) {
+    any cli.read<Options>(_) returned given { identical(options, given) }
   }
 
-  // A file is only removed if it has just been saved as the specks, and turns out to be --out.
-  claim before io.remove(gone, _) {
-    any file_details.resolve_link(path) returned target {
-      target == gone
-        and csv == path
-        and io.save_or_print(csv) returned _
-        and io.is_same_file(path, out) returned true
+  options = cli.read<Options>("stitch", reject_repeats: true) catch e { return cli.report(e) }
+  unmatched = run(options) catch failure {
+    return match failure {
+      :bad_input(message) => report(2, message)
+      :write_failed(message) => report(3, message)
     }
   }
 
-  // With or without --min-area, each tile is read with these merges.
-  claim before TileFolder.read_tile(_, _, used) { identical(used, merged) }
+  if unmatched == 0 { return 0 }
+  report(1, "{unmatched.with_noun("seam point", "seam points")} couldn't be matched")
+}
 
-  // Given a size, only a map of that size is saved or listed. No other map is held back.
-  claim before io.save_or_print(_, _) {
-    every Mosaic.new(_, _) returned made { size is none or size == made.size }
+// Returns how many seam points couldn't be matched.
+fn run(options: Options) -> Int {
+  // Nothing is read or saved if the merges clash.
+  claim before TileFolder.open(_) { Merges.new(options.merge) returned _ }
+
+  // What was stitched is saved where the options say. Only a wrong size holds it back.
+  claim before Outputs.save(outputs, saved) {
+    outputs.are_for(options.out.path(), options.specks?.path())
+      and any stitch_tiles(_, _, _) returned stitched { identical(saved, stitched) }
   }
 
-  claim before mismatches.list(_) { io.save_or_print(out) returned _ }
   claim after Mosaic.new(_, _) returned made {
-    if size is none or size == made.size { io.save_or_print called }
+    if options.size is none or options.size == made.size { io.save_or_print called }
   }
 
-  // Given --specks, the removed specks are written, and saved before --out is touched unless one
-  // stream takes both.
-  claim before output.write_removals(written, _) {
-    any survey_cleaned(_, _, _) returned cleaned { written == cleaned.1 } or rule is none
-  }
-
-  claim before output.write_contacts(_, _) { csv is none or output.write_removals returned _ }
-  claim before contacts.assemble(_) {
-    csv is none or io.save_or_print(csv) returned _ or check_targets returned true
-  }
-
-  // A run only succeeds if the contacts were saved, and its count is that of the listed points.
+  // The seam points are listed once the contacts are saved, and the result is their count.
+  claim before mismatches.list(_) { io.save_or_print(options.out.path()) returned _ }
   claim if succeeds {
-    io.save_or_print(out) returned _
+    io.save_or_print(options.out.path()) returned _
       and any mismatches.list(_) returned listed { result == listed.size }
   }
 
-  tiles = TileFolder.open(folder)
-  is_one_stream = check_targets(out, csv, tiles)
-  Stitched { map, removed } = stitch_tiles(tiles, merged, rule)
-  check_size(map.size, size)
-
-  // A pipe that takes both is opened just once, since its reader stops when it's closed.
-  if csv is some(path) and not is_one_stream { save_specks(path, out, removed) }
-  io.save_or_print(out, add => {
-    if is_one_stream { output.write_removals(removed, add) }
-    output.write_contacts(contacts.assemble(map), add)
-  }) catch e {
-    fail Product.contacts.not_saved(e)
-  }
+  merged = Merges.new(options.merge) catch clash { fail Failure.bad_input("{clash}") }
+  folder = TileFolder.open(options.tiles.path())
+  outputs = check_targets(options.out.path(), options.specks?.path(), folder)
+  stitched = stitch_tiles(folder, merged, options.rule(merged))
+  check_size(stitched.map.size, options.size)
+  outputs.save(stitched)
 
   // This comes before the list, so that it's given even if the list can't be printed.
-  if rule is not none {
-    Log.line("stitch: {removed.size} {if removed.size == 1 { "speck" } else { "specks" }} removed")
-  }
+  if options.min_area is not none { report_removed(stitched.removed.size) }
+  print_unmatched(stitched.map)
+}
 
+// This doesn't use `with_noun`, which would put commas in the count.
+fn report_removed(count: Int) {
+  Log.line("stitch: {count} {if count == 1 { "speck" } else { "specks" }} removed")
+}
+
+// Returns how many seam points it listed.
+fn print_unmatched(map: Mosaic) -> Int {
   unmatched = mismatches.list(map)
   io.with_stdout(add => output.write_mismatches(map.layout, unmatched, add)) catch e {
     fail Failure.write_failed("the list of seam points is incomplete: {e}")
@@ -120,37 +120,4 @@ fn run(folder: Path, out: Path, size: MapSize?, merged: Merges, rule: Rule?, csv
 // Prints the message on standard error, with any control characters escaped, and returns the code.
 fn report(exit_code: u8, message: Str) -> u8 {
   io.report(exit_code, "stitch: {system.unquoted_line(message)}")
-}
-
-fn main() -> u8 {
-  // The size that's checked is the one that was given.
-  claim before run(_, _, size, _, _, _) {
-    any cli.read<Options>(_) returned given { given.size == size }
-  }
-
-  // So are the merges, and nothing is read or saved if they clash.
-  claim before run(_, _, _, used, _, _) {
-    any cli.read<Options>(_) returned given {
-      any Merges.new(pairs) returned made { pairs == given.merge and identical(used, made) }
-    }
-  }
-
-  options = cli.read<Options>("stitch", reject_repeats: true) catch e { return cli.report(e) }
-  merged = Merges.new(options.merge) catch clash { return report(2, "{clash}") }
-  unmatched = run(
-    options.tiles.path(),
-    options.out.path(),
-    options.size,
-    merged,
-    options.rule(merged),
-    options.specks?.path(),
-  ) catch failure {
-    return match failure {
-      :bad_input(message) => report(2, message)
-      :write_failed(message) => report(3, message)
-    }
-  }
-
-  if unmatched == 0 { return 0 }
-  report(1, "{unmatched.with_noun("seam point", "seam points")} couldn't be matched")
 }

@@ -15,21 +15,20 @@ fn Product.not_saved(self, problem: io.Error) -> Failure {
 
 fn one_file_for_both() -> Failure { Product.specks.refused("is the same file as --out") }
 
-// Checks where the contacts and the specks go. Returns whether that's one pipe or device.
-fn check_targets(out: Path, csv: Path?, folder: TileFolder) -> Bool {
+fn check_targets(out: Path, csv: Path?, folder: TileFolder) -> Outputs {
   // A tile's name in either is reported before anything else.
   check_name(:contacts, out, folder)
   if csv is some(path) { check_name(:specks, path, folder) }
 
   at_out = check_occupant(:contacts, out, folder)
-  path = csv else return false
+  path = csv else return :contacts_only(out)
   match (at_out, check_occupant(:specks, path, folder)) {
     (:other(first), :other(second)) if first.is_same_file(second) => {
       if first.kind is :file { fail one_file_for_both() }
-      true
+      :one_stream(out)
     }
     (:nothing, :nothing) if is_same_new_file(out, path) => fail one_file_for_both()
-    else => false
+    else => :apart(out, path)
   }
 }
 
