@@ -11,18 +11,45 @@ import ./speck_model
 const command = "map --out out.json"
 const header = "x,y,problem,tile,neighbor,unit_before,unit_after\n"
 
-// The map has an outlier of unit 7 on its seam, and a band of unit 2 along its south side.
-fn with_map(scene: fn()) {
-  scenarios.run(
-    main,
-    autostart: false,
-    files: [
-      ("map/0_0.tile", "1 1\n1 7\n1 1\n2 2\n"),
-      ("map/0_1.tile", "1 1\n7 1\n1 1\n2 2\n"),
-      ("map/legend.txt", "not a tile"),
-    ],
-    scene,
-  )
+// The files of a map's folder, by name. A slash in a file's text stands for a line's end.
+type Files = List<(Text, Text)>
+
+// Runs the scene with these files in map/. If two have one name, the later one is used.
+fn with_map(files: [(Text, Text)], scene: fn()) {
+  scenarios.run(main, autostart: false, () => {
+    for (name, rows) in files { write_file("map/{name}", rows.replace("/", "\n")) }
+    scene()
+  })
+}
+
+// This has an outlier of unit 7 on its seam, and a band of unit 2 along its south side.
+const small_map: Files = [
+  ("0_0.tile", "1 1/1 7/1 1/2 2/"),
+  ("0_1.tile", "1 1/7 1/1 1/2 2/"),
+  ("legend.txt", "not a tile"),
+]
+
+fn files_of(scans: model.Scans) -> Files {
+  var files = Files()
+  for row, strip in scans {
+    for column, scan in strip { files.push(("{row}_{column}.tile", text_of(scan.cells))) }
+  }
+
+  files
+}
+
+// All that a run prints and saves, on a machine of its own.
+data Outcome { result: CommandResult, contacts: Text?, specks: Text? }
+
+fn outcome_of(files: [(Text, Text)], arguments: Str) -> Outcome {
+  var outcome: Outcome? = none
+  with_map(files, () => {
+    expect read_file("out.json") is none and read_file("specks.csv") is none
+    result = run_command(arguments)
+    outcome = Outcome { result, contacts: read_file("out.json"), specks: read_file("specks.csv") }
+  })
+
+  outcome else panic("the scene was run")
 }
 
 fn refusal(message: Str) -> CommandResult {
@@ -30,7 +57,7 @@ fn refusal(message: Str) -> CommandResult {
 }
 
 test "saves the whole map's contacts" with scenarios {
-  with_map(() => {
+  with_map(small_map, () => {
     expect run_command(command) == CommandResult { stdout: header }
     expect read_file("out.json")
       == [
@@ -45,16 +72,14 @@ test "saves the whole map's contacts" with scenarios {
 }
 
 test "a map with no contacts is still valid GeoJSON" with scenarios {
-  with_map(() => {
-    write_file("plain/0_0.tile", "1 1\n1 1\n")
-    expect run_command("plain -o out.json") == CommandResult { stdout: header }
+  with_map([("0_0.tile", "1 1/1 1")], () => {
+    expect run_command(command) == CommandResult { stdout: header }
     expect read_file("out.json") == "\{\"type\":\"FeatureCollection\",\"features\":[\n]}\n"
   })
 }
 
 test "a scanning error is listed, and the contacts are still saved" with scenarios {
-  with_map(() => {
-    write_file("map/0_1.tile", "1 1\n7 1\n1 1\n3 3\n")
+  with_map(small_map + [("0_1.tile", "1 1/7 1/1 1/3 3")], () => {
     expect run_command(command) == CommandResult {
       exit_code: 1,
       stdout: "{header}1,2.5,unmatched_end,0_0.tile,0_1.tile,1,2\n"
@@ -86,18 +111,11 @@ fn as_row(found: mismatches.Mismatch) -> Text {
   "{in_cells(found.at)},{found.problem.name},{tiles},{found.before},{found.after}\n"
 }
 
-fn write_tiles(scans: model.Scans) {
-  for row, strip in scans {
-    for column, scan in strip { write_file("map/{row}_{column}.tile", text_of(scan.cells)) }
-  }
-}
-
 test "with any errors, what's saved and printed is what the model says" (seed: u64) with scenarios {
   scans = misread_map(seed)
   features = model.contacts_of(scans).map(contact => "\n{as_feature(contact)}")
   rows = model.mismatches_of(scans).map(as_row)
-  scenarios.run(main, autostart: false, () => {
-    write_tiles(scans)
+  with_map(files_of(scans), () => {
     points = if rows.size == 1 { "1 seam point" } else { "{rows.size} seam points" }
     expect run_command(command) == CommandResult {
       exit_code: if rows.is_empty() { 0 } else { 1 },
@@ -111,22 +129,17 @@ test "with any errors, what's saved and printed is what the model says" (seed: u
 }
 
 test "tiles are placed by number, though 10 sorts before 2 as a name" with scenarios {
-  with_map(() => {
-    for column in 0..12 {
-      write_file("strip/0_{column}.tile", "{column} {column + 1}\n".repeat(2))
-    }
-
-    expect run_command("strip -o out.json") == CommandResult { stdout: header }
+  strip = List.filled_by(12, column => ("0_{column}.tile", "{column} {column + 1}/".repeat(2)))
+  with_map(strip, () => {
+    expect run_command(command) == CommandResult { stdout: header }
     saved = read_file("out.json") else panic("the contacts are saved")
     expect saved.count("LineString") == 12 and saved.contains("[[10.5,1],[10.5,0]]")
   })
 }
 
 test "a tile whose name ends in capitals is stitched, and listed by that name" with scenarios {
-  with_map(() => {
-    write_file("pair/0_0.tile", "1 1 1\n2 2 2\n")
-    write_file("pair/0_1.TILE", "1 1 1\n3 3 3\n")
-    expect run_command("pair --out out.json") == CommandResult {
+  with_map([("0_0.tile", "1 1 1/2 2 2"), ("0_1.TILE", "1 1 1/3 3 3")], () => {
+    expect run_command(command) == CommandResult {
       exit_code: 1,
       stdout: "{header}2,0.5,unmatched_end,0_0.tile,0_1.TILE,1,2\n"
         + "2,0.5,unmatched_end,0_1.TILE,0_0.tile,1,3\n",
@@ -140,29 +153,26 @@ test "a tile whose name ends in capitals is stitched, and listed by that name" w
 
 test "messages give a tile's name as it is in the folder" with scenarios {
   (name, text, message) = each(
-    ("00_1.Tile", "1 1\n7 1\n1 1\n2 2\n", "00_1.Tile and 0_1.tile are the same tile"),
+    ("00_1.Tile", "1 1/7 1/1 1/2 2", "00_1.Tile and 0_1.tile are the same tile"),
     ("north.TILE", "", "north.TILE isn't named ROW_COLUMN.tile"),
     ("0_2.tilE", "", "0_2.tilE: a tile needs at least 2 rows and 2 columns"),
-    ("0_2.TILE", "1 1\n1 1\n", "0_2.TILE has 2 rows, but 0_0.tile has 4"),
+    ("0_2.TILE", "1 1/1 1", "0_2.TILE has 2 rows, but 0_0.tile has 4"),
   )
-  with_map(() => {
-    write_file("map/{name}", text)
+  with_map(small_map + [(name, text)], () => {
     expect run_command(command) == refusal(message)
     expect read_file("out.json") is none
   })
 }
 
 test "--out doesn't replace a tile whose name ends in capitals" with scenarios {
-  with_map(() => {
-    tile = "1 1\n1 1\n1 1\n2 2\n"
-    write_file("map/0_2.TILE", tile)
+  with_map(small_map + [("0_2.TILE", "1 1/1 1/1 1/2 2")], () => {
     expect run_command("map -o map/0_2.TILE") == refusal("--out would overwrite the tile 0_2.TILE")
-    expect read_file("map/0_2.TILE") == tile
+    expect read_file("map/0_2.TILE") == "1 1\n1 1\n1 1\n2 2"
   })
 }
 
 test "--out doesn't replace a tile on a disk that ignores capitals" with scenarios {
-  with_map(() => {
+  with_map(small_map, () => {
     scenarios.main_host().edit_disk(disk => { disk.ignores_case = true })
     expect run_command("map -o map/0_1.TILE") == refusal("--out would overwrite the tile 0_1.tile")
   })
@@ -173,7 +183,7 @@ fn tile_name_refusal(option: Str) -> CommandResult {
 }
 
 test "--out doesn't replace another map's scan" with scenarios {
-  with_map(() => {
+  with_map(small_map, () => {
     write_file("other/0_0.tile", "1 1\n3 3\n")
     expect run_command("map --out other/0_0.tile") == tile_name_refusal("--out")
     expect read_file("other/0_0.tile") == "1 1\n3 3\n"
@@ -181,7 +191,7 @@ test "--out doesn't replace another map's scan" with scenarios {
 }
 
 test "--specks doesn't make a file that the next run would take for a tile" with scenarios {
-  with_map(() => {
+  with_map(small_map, () => {
     expect run_command("{command} --min-area 2 --specks map/0_2.TILE")
       == tile_name_refusal("--specks")
     expect read_file("map/0_2.TILE") is none and read_file("out.json") is none
@@ -197,7 +207,7 @@ test "a tile's name is refused even where nothing could be saved" with scenarios
     ("-o new.tile/", "--out"),
     ("-o private.json --min-area 2 --specks new.tile", "--specks"),
   )
-  with_map(() => {
+  with_map(small_map, () => {
     file_details.make_symlink("nowhere/0_0.tile", "to_nowhere")
     scenarios.main_host().edit_disk(disk => { disk.denied = ["private.tile", "private.json"] })
     expect run_command("map {options}") == tile_name_refusal(option)
@@ -205,7 +215,7 @@ test "a tile's name is refused even where nothing could be saved" with scenarios
 }
 
 test "a tile that's itself a link isn't written through" with scenarios {
-  with_map(() => {
+  with_map(small_map, () => {
     write_file("other/scan", "old")
     file_details.make_symlink("scan", "other/0_0.tile")
     file_details.make_symlink("other/0_0.tile", "link")
@@ -246,7 +256,7 @@ test "a file is saved exactly when its name isn't a tile's, by any route" (targe
     with scenarios {
   option = each("--out", "--specks")
   file = "{target.folder.text}/{target.stem.text}{target.ending.text}"
-  with_map(() => {
+  with_map(small_map, () => {
     write_file("{target.folder.text}/legend.txt", "")
     if target.exists { write_file(file, "old") }
     var given = copy file
@@ -268,8 +278,7 @@ test "a file is saved exactly when its name isn't a tile's, by any route" (targe
 }
 
 test "what a Mac leaves beside the tiles doesn't stop the run" with scenarios {
-  with_map(() => {
-    write_file("map/._0_0.tile", "Mac OS X\n")
+  with_map(small_map + [("._0_0.tile", "Mac OS X")], () => {
     expect run_command(command) == CommandResult { stdout: header }
   })
 }
@@ -289,7 +298,7 @@ table NamePart | text: Str {
 }
 
 test "hidden files make no difference to a run" (hidden: List<HiddenFile>) with scenarios {
-  with_map(() => {
+  with_map(small_map, () => {
     without = (run_command(command), read_file("out.json"))
     write_file("out.json", "old")
     for file in hidden {
@@ -307,10 +316,12 @@ test "hidden files make no difference to a run" (hidden: List<HiddenFile>) with 
 
 test "the lowest and highest codes are units like any others" with scenarios {
   (low, high) = (Int.min_value(), Int.max_value())
-  with_map(() => {
-    write_file("far/0_0.tile", "{low} {high}\n{low} {high}\n")
-    write_file("far/1_0.tile", "{high} {low}\n{high} {low}\n")
-    expect run_command("far -o out.json").stdout
+  tiles: Files = [
+    ("0_0.tile", "{low} {high}/{low} {high}"),
+    ("1_0.tile", "{high} {low}/{high} {low}"),
+  ]
+  with_map(tiles, () => {
+    expect run_command(command).stdout
       == "{header}0.5,1,unmatched_end,0_0.tile,1_0.tile,{low},{high}\n"
         + "0.5,1,unmatched_end,1_0.tile,0_0.tile,{high},{low}\n"
     saved = read_file("out.json") else panic("the contacts are saved")
@@ -320,18 +331,17 @@ test "the lowest and highest codes are units like any others" with scenarios {
 
 test "bad tiles are named, and the old contacts are kept" with scenarios {
   (name, text, message) = each(
-    ("0_1", "1 1\n7 x\n", "0_1.tile: line 2: code 2 isn't a 64-bit whole number"),
-    ("0_1", "1 1\n\n2 Qal\n", "0_1.tile: line 3: code 2 isn't a 64-bit whole number"),
-    ("0_1", "1 1\n7\n", "0_1.tile: line 2: expected 2 codes, but found 1"),
-    ("0_1", "", "0_1.tile: a tile needs at least 2 rows and 2 columns"),
-    ("0_1", "1 1\n7 1\n", "0_1.tile has 2 rows, but 0_0.tile has 4"),
-    ("1_0", "2 2\n2 2\n", "the tile 1_1.tile is missing"),
-    ("00_1", "", "00_1.tile and 0_1.tile are the same tile"),
-    ("north", "", "north.tile isn't named ROW_COLUMN.tile"),
+    ("0_1.tile", "1 1/7 x", "0_1.tile: line 2: code 2 isn't a 64-bit whole number"),
+    ("0_1.tile", "1 1//2 Qal", "0_1.tile: line 3: code 2 isn't a 64-bit whole number"),
+    ("0_1.tile", "1 1/7", "0_1.tile: line 2: expected 2 codes, but found 1"),
+    ("0_1.tile", "", "0_1.tile: a tile needs at least 2 rows and 2 columns"),
+    ("0_1.tile", "1 1/7 1", "0_1.tile has 2 rows, but 0_0.tile has 4"),
+    ("1_0.tile", "2 2/2 2", "the tile 1_1.tile is missing"),
+    ("00_1.tile", "", "00_1.tile and 0_1.tile are the same tile"),
+    ("north.tile", "", "north.tile isn't named ROW_COLUMN.tile"),
   )
-  with_map(() => {
+  with_map(small_map + [(name, text)], () => {
     write_file("out.json", "old")
-    write_file("map/{name}.tile", text)
     options = each("", " --size 3x4", " --size 9x9", " --min-area 2 --specks new.csv")
     expect run_command(command + options) == refusal(message)
     expect read_file("out.json") == "old" and read_file("new.csv") is none
@@ -339,7 +349,7 @@ test "bad tiles are named, and the old contacts are kept" with scenarios {
 }
 
 test "bad arguments are refused" with scenarios {
-  with_map(() => {
+  with_map(small_map, () => {
     expect run_command("map").exit_code == 2
     expect run_command("nowhere -o out.json") == refusal("\"nowhere\": no such file or folder")
     expect run_command(". -o out.json")
@@ -355,23 +365,28 @@ fn wrong_size(found: Str, stated: Str) -> CommandResult {
 }
 
 test "a map of the stated size is saved, and hidden files don't count" with scenarios {
-  with_map(() => {
-    for name in ["0_0", "0_1"] { write_file("pair/{name}.tile", "1 1 1\n2 2 2\n") }
-    write_file("pair/._0_0.tile", "Mac OS X\n")
-    write_file("pair/.0_2.tile", "1 1 1\n3 3 3\n")
-    expect run_command("pair --out out.json --size {each("5x2", "005x02")}")
+  files: Files = [
+    ("0_0.tile", "1 1 1/2 2 2"),
+    ("0_1.tile", "1 1 1/2 2 2"),
+    ("._0_0.tile", "Mac OS X"),
+    (".0_2.tile", "1 1 1/3 3 3"),
+  ]
+  with_map(files, () => {
+    expect run_command("{command} --size {each("5x2", "005x02")}")
       == CommandResult { stdout: header }
     expect read_file("out.json") is some(saved) and saved.contains("[[0,0.5],[4,0.5]]")
   })
 }
 
 test "a map of the stated size still has its seam points listed" with scenarios {
-  with_map(() => {
-    write_file("uneven/0_0.tile", "1 1 1\n2 2 2\n")
-    write_file("uneven/0_1.tile", "1 1 1 1\n2 2 2 2\n")
-    write_file("uneven/1_0.tile", "2 2 2\n2 2 2\n2 2 2\n")
-    write_file("uneven/1_1.tile", "2 2 2 2\n2 2 2 2\n5 2 2 2\n")
-    expect run_command("uneven --out out.json --size 6x4") == CommandResult {
+  tiles: Files = [
+    ("0_0.tile", "1 1 1/2 2 2"),
+    ("0_1.tile", "1 1 1 1/2 2 2 2"),
+    ("1_0.tile", "2 2 2/2 2 2/2 2 2"),
+    ("1_1.tile", "2 2 2 2/2 2 2 2/5 2 2 2"),
+  ]
+  with_map(tiles, () => {
+    expect run_command("{command} --size 6x4") == CommandResult {
       exit_code: 1,
       stdout: "{header}2,2.5,unmatched_end,1_1.tile,1_0.tile,2,5\n",
       stderr: "stitch: 1 seam point couldn't be matched\n",
@@ -381,18 +396,16 @@ test "a map of the stated size still has its seam points listed" with scenarios 
 
 test "a map of another size is refused, and --out is neither made nor changed" with scenarios {
   (name, text, found, stated) = each(
-    ("0_1", "1 1 1\n3 3 3\n", "5x2", "6x2"),
-    ("1_0", "2 2 2\n2 2 2\n", "3x3", "3x5"),
-    ("0_1", "1 1 1\n2 2 2\n", "5x2", "2x5"),
-    ("0_1", "1 1 1\n2 2 2\n", "5x2", "3x2"),
-    ("0_1", "1 1 1\n2 2 2\n", "5x2", "9223372036854775807x9223372036854775807"),
+    ("0_1.tile", "1 1 1/3 3 3", "5x2", "6x2"),
+    ("1_0.tile", "2 2 2/2 2 2", "3x3", "3x5"),
+    ("0_1.tile", "1 1 1/2 2 2", "5x2", "2x5"),
+    ("0_1.tile", "1 1 1/2 2 2", "5x2", "3x2"),
+    ("0_1.tile", "1 1 1/2 2 2", "5x2", "9223372036854775807x9223372036854775807"),
   )
-  with_map(() => {
-    write_file("pair/0_0.tile", "1 1 1\n2 2 2\n")
-    write_file("pair/{name}.tile", text)
+  with_map([("0_0.tile", "1 1 1/2 2 2"), (name, text)], () => {
     write_file("old.json", "old")
     for out in ["old.json", "new.json"] {
-      expect run_command("pair --out {out} --size {stated}") == wrong_size(found, stated)
+      expect run_command("map --out {out} --size {stated}") == wrong_size(found, stated)
     }
 
     expect read_file("old.json") == "old" and read_file("new.json") is none
@@ -400,18 +413,17 @@ test "a map of another size is refused, and --out is neither made nor changed" w
 }
 
 test "each kind of short map that the files can't show is refused" with scenarios {
-  tile = "1 1\n1 1\n1 1\n"
-  (tiles, found, stated) = each(
-    ([("0_0", tile), ("0_1", tile)], "3x3", "3x5"),          // The last row is missing.
-    ([("0_0", tile), ("1_0", tile)], "2x5", "3x5"),          // The last column is missing.
-    ([("0_0", tile), ("1_0", "1 1\n1 1\n")], "2x4", "2x5"),  // The last tile lost a line.
-    ([("0_0", tile), ("0_1", tile)], "3x3", "4x3"),          // The tiles only abut.
+  tile = "1 1/1 1/1 1"
+  (name, text, found, stated) = each(
+    ("0_1.tile", tile, "3x3", "3x5"),       // The last row is missing.
+    ("1_0.tile", tile, "2x5", "3x5"),       // The last column is missing.
+    ("1_0.tile", "1 1/1 1", "2x4", "2x5"),  // The last tile lost a line.
+    ("0_1.tile", tile, "3x3", "4x3"),       // The tiles only abut.
   )
-  with_map(() => {
-    for (name, text) in tiles { write_file("short/{name}.tile", text) }
-    expect run_command("short -o out.json --size {stated}") == wrong_size(found, stated)
+  with_map([("0_0.tile", tile), (name, text)], () => {
+    expect run_command("{command} --size {stated}") == wrong_size(found, stated)
     expect read_file("out.json") is none
-    expect run_command("short -o out.json") == CommandResult { stdout: header }
+    expect run_command(command) == CommandResult { stdout: header }
   })
 }
 
@@ -419,8 +431,7 @@ test "however a map is cut, its own size changes nothing, and any other is refus
     with scenarios {
   scans = misread_map(seed)
   (width, height) = model.size_of(scans)
-  scenarios.run(main, autostart: false, () => {
-    write_tiles(scans)
+  with_map(files_of(scans), () => {
     for (across, down) in [(1, 0), (-1, 0), (0, 1), (0, -1)] {
       if width + across < 2 or height + down < 2 { continue }  // That isn't a size.
       stated = "{width + across}x{height + down}"
@@ -435,7 +446,7 @@ test "however a map is cut, its own size changes nothing, and any other is refus
 
 test "a value that isn't a size is refused, and the message names --size" with scenarios {
   value = each("5x+2", "3X4", "3x1", "-3x4", "3x9223372036854775808", "")
-  with_map(() => {
+  with_map(small_map, () => {
     expect run_command("{command} --size={value}") == refusal(
       "--size must be WIDTHxHEIGHT, such as 2001x1501, where each is from 2 to 2^63 - 1 (see --help)"
     )
@@ -453,7 +464,7 @@ test "whatever keeps the contacts from being saved, it says so and exits with 3"
     ("n".repeat(300), "the path or the operation is invalid"),
     ("out.json", "the disk is full"),
   )
-  with_map(() => {
+  with_map(small_map, () => {
     write_file("private/out.json", "old")
     scenarios.main_host().edit_disk(disk => {
       disk.denied = ["private/out.json", "private/new.json"]
@@ -465,17 +476,9 @@ test "whatever keeps the contacts from being saved, it says so and exits with 3"
 }
 
 test "whatever fails, the file of contacts is the old one or the new one" with scenarios {
-  with_map(() => {
+  with_map(small_map, () => {
     write_file("out.json", "old")
     check_all_or_nothing(command)
-  })
-}
-
-// Runs the scene with these tiles in map/. Their rows are divided by slashes.
-fn with_tiles(tiles: [(Str, Str)], scene: fn()) {
-  scenarios.run(main, autostart: false, () => {
-    for (name, rows) in tiles { write_file("map/{name}.tile", rows.replace("/", "\n")) }
-    scene()
   })
 }
 
@@ -483,7 +486,7 @@ const one_removed = "stitch: 1 speck removed\n"
 const specks_header = "x,y,cells,unit,new_unit\n"
 
 test "a misread cell on a seam is removed, and its tile's file isn't changed" with scenarios {
-  with_tiles([("0_0", "1 1 1/1 1 7/1 1 1"), ("0_1", "1 1 1/1 1 1/1 1 1")], () => {
+  with_map([("0_0.tile", "1 1 1/1 1 7/1 1 1"), ("0_1.tile", "1 1 1/1 1 1/1 1 1")], () => {
     expect run_command("{command} --min-area 2")
       == CommandResult { stdout: header, stderr: one_removed }
     expect read_file("out.json") is some(saved) and not saved.contains("LineString")
@@ -493,19 +496,22 @@ test "a misread cell on a seam is removed, and its tile's file isn't changed" wi
 
 test "each --keep counts, even for a unit that isn't on the map" with scenarios {
   absent = each("99", "-9999", "+5", "{Int.min_value()}", "{Int.max_value()}")
-  with_tiles([("0_0", "1 1 1/1 1 7/1 1 1"), ("0_1", "1 1 1 1 1/1 1 4 1 6/1 1 1 1 1")], () => {
-    expect run_command("{command} --min-area 2 --keep 7 --keep 4 --keep {absent}")
-      == CommandResult {
-        exit_code: 1,
-        stdout: "{header}2,0.5,unmatched_end,0_0.tile,0_1.tile,1,7\n"
-          + "2,1.5,unmatched_end,0_0.tile,0_1.tile,7,1\n",
-        stderr: "{one_removed}stitch: 2 seam points couldn't be matched\n",
-      }
-  })
+  with_map(
+    [("0_0.tile", "1 1 1/1 1 7/1 1 1"), ("0_1.tile", "1 1 1 1 1/1 1 4 1 6/1 1 1 1 1")],
+    () => {
+      expect run_command("{command} --min-area 2 --keep 7 --keep 4 --keep {absent}")
+        == CommandResult {
+          exit_code: 1,
+          stdout: "{header}2,0.5,unmatched_end,0_0.tile,0_1.tile,1,7\n"
+            + "2,1.5,unmatched_end,0_0.tile,0_1.tile,7,1\n",
+          stderr: "{one_removed}stitch: 2 seam points couldn't be matched\n",
+        }
+    },
+  )
 }
 
 test "a small kept patch doesn't spread" with scenarios {
-  with_tiles([("0_0", "1 1 2 2/1 7 2 2")], () => {
+  with_map([("0_0.tile", "1 1 2 2/1 7 2 2")], () => {
     expect run_command("{command} --min-area 5 --keep 7")
       == CommandResult { stdout: header, stderr: "stitch: 0 specks removed\n" }
     expect run_command("map -o plain.json").exit_code == 0
@@ -514,15 +520,18 @@ test "a small kept patch doesn't spread" with scenarios {
 }
 
 test "the specks around a small kept patch go to the large unit beyond them" with scenarios {
-  with_tiles([("0_0", "1 1 9 8 7/1 1 9 8 8/1 1 9 9 9"), ("0_1", "7 1 1/1 1 1/1 1 1")], () => {
-    expect run_command("{command} --min-area 6 --keep 7 --specks specks.csv")
-      == CommandResult { stdout: header, stderr: "stitch: 2 specks removed\n" }
-    expect read_file("specks.csv") == "{specks_header}2,0,5,9,1\n3,0,3,8,1\n"
-  })
+  with_map(
+    [("0_0.tile", "1 1 9 8 7/1 1 9 8 8/1 1 9 9 9"), ("0_1.tile", "7 1 1/1 1 1/1 1 1")],
+    () => {
+      expect run_command("{command} --min-area 6 --keep 7 --specks specks.csv")
+        == CommandResult { stdout: header, stderr: "stitch: 2 specks removed\n" }
+      expect read_file("specks.csv") == "{specks_header}2,0,5,9,1\n3,0,3,8,1\n"
+    },
+  )
 }
 
 test "a thin dike that's connected by corners isn't a speck" with scenarios {
-  with_tiles([("0_0", "2 5 5/5 2 5/5 5 2/5 5 5"), ("0_1", "5 5/5 5/5 5/5 5")], () => {
+  with_map([("0_0.tile", "2 5 5/5 2 5/5 5 2/5 5 5"), ("0_1.tile", "5 5/5 5/5 5/5 5")], () => {
     expect run_command("{command} --min-area 3") == CommandResult {
       exit_code: 1,
       stdout: "{header}2,1.5,unmatched_end,0_0.tile,0_1.tile,5,2\n"
@@ -533,7 +542,7 @@ test "a thin dike that's connected by corners isn't a speck" with scenarios {
 }
 
 test "a misread cell's new unit comes from its own tile alone" with scenarios {
-  with_tiles([("0_0", "5 5 9/3 3 3"), ("0_1", "5 5 5/3 3 3")], () => {
+  with_map([("0_0.tile", "5 5 9/3 3 3"), ("0_1.tile", "5 5 5/3 3 3")], () => {
     expect run_command("{command} --min-area 2") == CommandResult {
       exit_code: 1,
       stdout: "{header}2,0.5,unmatched_end,0_1.tile,0_0.tile,5,3\n",
@@ -547,16 +556,17 @@ test "with --min-area, a run is that of the model's corrected tiles" (seed: u64)
   (area, kept) = (1 + Int(seed % 7), Int(seed % 9) - 1)
   (corrected, rows) = speck_model.clean(scans, area, [kept])
   count = if rows.size == 1 { one_removed } else { "stitch: {rows.size} specks removed\n" }
-  scenarios.run(main, autostart: false, () => {
-    write_tiles(corrected)
-    expected = run_command("map -o expected.json")
-    write_tiles(scans)
-    expect run_command("{command} --min-area {area} --keep {kept} --specks specks.csv")
-      == CommandResult { ..expected, stderr: count + expected.stderr }
-    lines = rows.map(row => "{row.x},{row.y},{row.cells},{row.unit},{row.new_unit}\n")
-    expect read_file("specks.csv") == specks_header + lines.join("")
-    expect read_file("out.json") == read_file("expected.json")
-  })
+  lines = rows.map(row => "{row.x},{row.y},{row.cells},{row.unit},{row.new_unit}\n")
+  plain = outcome_of(files_of(corrected), command)
+  expect outcome_of(
+    files_of(scans),
+    "{command} --min-area {area} --keep {kept} --specks specks.csv",
+  )
+    == Outcome {
+      result: CommandResult { ..plain.result, stderr: count + plain.result.stderr },
+      contacts: plain.contacts,
+      specks: specks_header + lines.join(""),
+    }
 }
 
 test "an option that takes one value is refused if it's given twice" with scenarios {
@@ -569,7 +579,7 @@ test "an option that takes one value is refused if it's given twice" with scenar
     ("--out new -o old", "--out"),
     ("-o old -oold", "--out"),
   )
-  with_tiles([("0_0", "1 1/2 2")], () => {
+  with_map([("0_0.tile", "1 1/2 2")], () => {
     write_file("old", "old")
     expect run_command("map {options}") == refusal("{option} was given twice (see --help)")
     expect read_file("old") == "old" and read_file("new") is none and read_file("newer") is none
@@ -589,7 +599,7 @@ test "a bad option for specks is refused, and the message names it" with scenari
     ("--keep 7", "--keep needs --min-area"),
     ("--specks specks.csv", "--specks needs --min-area"),
   )
-  with_map(() => {
+  with_map(small_map, () => {
     expect run_command("{command} {options}") == refusal("{message} (see --help)")
     expect read_file("out.json") is none
   })
@@ -598,7 +608,7 @@ test "a bad option for specks is refused, and the message names it" with scenari
 test "an outcrop that a seam cuts is measured as a whole" with scenarios {
   west = "1 1 1/1 7 7/1 1 1/1 8 8/1 1 1"
   east = "1 1 1 1/7 7 1 1/1 1 1 1/8 8 8 1/1 1 1 1"
-  with_tiles([("0_0", west), ("0_1", east)], () => {
+  with_map([("0_0.tile", west), ("0_1.tile", east)], () => {
     expect run_command("{command} --min-area 4 --specks specks.csv --size 6x5")
       == CommandResult { stdout: header, stderr: one_removed }
     expect read_file("specks.csv") == "{specks_header}1,1,3,7,1\n"
@@ -609,13 +619,13 @@ test "an outcrop that a seam cuts is measured as a whole" with scenarios {
 }
 
 // One outcrop of 6 cells, read under two codes.
-const outcrop_read_twice: [(Str, Str); 2] = [
-  ("0_0", "1 1 1/1 3 3/1 3 3/1 1 1"),
-  ("0_1", "1 1 1/13 13 1/13 13 1/1 1 1"),
+const outcrop_read_twice: Files = [
+  ("0_0.tile", "1 1 1/1 3 3/1 3 3/1 1 1"),
+  ("0_1.tile", "1 1 1/13 13 1/13 13 1/1 1 1"),
 ]
 
 test "an outcrop that's read under two codes stays, and its seam points are listed" with scenarios {
-  with_tiles(outcrop_read_twice, () => {
+  with_map(outcrop_read_twice, () => {
     expect run_command("{command} --min-area 6") == CommandResult {
       exit_code: 1,
       stdout: "{header}2,0.5,unmatched_end,0_0.tile,0_1.tile,1,3\n"
@@ -630,7 +640,7 @@ test "an outcrop that's read under two codes stays, and its seam points are list
 }
 
 test "readings that are too small even together are each a speck" with scenarios {
-  with_tiles(outcrop_read_twice, () => {
+  with_map(outcrop_read_twice, () => {
     expect run_command("{command} --min-area 7 --specks specks.csv")
       == CommandResult { stdout: header, stderr: "stitch: 2 specks removed\n" }
     expect read_file("specks.csv") == "{specks_header}1,1,4,3,1\n2,1,4,13,1\n"
@@ -638,12 +648,12 @@ test "readings that are too small even together are each a speck" with scenarios
 }
 
 test "readings are measured together through a chain of seams" with scenarios {
-  tiles = [
-    ("0_0", "1 1 1/1 3 3/1 1 1"),
-    ("0_1", "1 1 1/13 13 13/1 1 1"),
-    ("0_2", "1 1 1 1 1/3 3 1 6 1/1 1 1 1 1"),
+  tiles: Files = [
+    ("0_0.tile", "1 1 1/1 3 3/1 1 1"),
+    ("0_1.tile", "1 1 1/13 13 13/1 1 1"),
+    ("0_2.tile", "1 1 1 1 1/3 3 1 6 1/1 1 1 1 1"),
   ]
-  with_tiles(tiles, () => {
+  with_map(tiles, () => {
     expect run_command("{command} --min-area 5") == CommandResult {
       exit_code: 1,
       stdout: "{header}2,0.5,unmatched_end,0_0.tile,0_1.tile,1,3\n"
@@ -660,13 +670,13 @@ test "readings are measured together through a chain of seams" with scenarios {
 }
 
 test "a speck inside a speck goes in the second round" with scenarios {
-  tiles = [
-    ("0_0", "1 1 1/1 2 2/1 2 9"),
-    ("0_1", "1 1 1/2 2 1/9 2 1"),
-    ("1_0", "1 2 9/1 2 2/1 1 1"),
-    ("1_1", "9 2 1/2 2 1/1 1 1"),
+  tiles: Files = [
+    ("0_0.tile", "1 1 1/1 2 2/1 2 9"),
+    ("0_1.tile", "1 1 1/2 2 1/9 2 1"),
+    ("1_0.tile", "1 2 9/1 2 2/1 1 1"),
+    ("1_1.tile", "9 2 1/2 2 1/1 1 1"),
   ]
-  with_tiles(tiles, () => {
+  with_map(tiles, () => {
     expect run_command("{command} --min-area 9 --specks specks.csv")
       == CommandResult { stdout: header, stderr: "stitch: 2 specks removed\n" }
     expect read_file("specks.csv") == "{specks_header}1,1,8,2,1\n2,2,1,9,1\n"
@@ -674,7 +684,7 @@ test "a speck inside a speck goes in the second round" with scenarios {
 }
 
 test "--specks replaces a file, and has its header even with no rows" with scenarios {
-  with_map(() => {
+  with_map(small_map, () => {
     write_file("specks.csv", "old")
     expect run_command("{command} --min-area 1 --specks specks.csv")
       == CommandResult { stdout: header, stderr: "stitch: 0 specks removed\n" }
@@ -689,7 +699,7 @@ test "--specks is neither a tile nor the --out file, whether or not that exists"
     ("map/0_1.tile", "--specks would overwrite the tile 0_1.tile"),
   )
   before = each<Text?>(none, "old")
-  with_tiles([("0_0", "1 1 1/1 1 7/1 1 1"), ("0_1", "1 1 1/1 1 1/1 1 1")], () => {
+  with_map([("0_0.tile", "1 1 1/1 1 7/1 1 1"), ("0_1.tile", "1 1 1/1 1 1/1 1 1")], () => {
     if before is some(text) { write_file("out.json", text) }
     expect run_command("{command} --min-area 2 --specks {csv}") == refusal(message)
     expect read_file("out.json") == before and read_file("map/0_1.tile") == "1 1 1\n1 1 1\n1 1 1"
@@ -698,7 +708,7 @@ test "--specks is neither a tile nor the --out file, whether or not that exists"
 
 test "names that differ in capitals are one file only if the disk says so" with scenarios {
   (ignores_case, before) = (each(false, true), each<Text?>(none, "old"))
-  with_map(() => {
+  with_map(small_map, () => {
     scenarios.main_host().edit_disk(disk => { disk.ignores_case = ignores_case })
     if before is some(text) { write_file("out.json", text) }
     result = run_command("{command} --min-area 2 --specks OUT.JSON")
@@ -714,7 +724,7 @@ test "names that differ in capitals are one file only if the disk says so" with 
 
 test "with a wrong size, neither file is made or changed" with scenarios {
   (out, csv) = each(("old", "new"), ("new", "old"))
-  with_map(() => {
+  with_map(small_map, () => {
     write_file("old", "old")
     expect run_command("map -o {out} --min-area 2 --specks {csv} --size 9x9")
       == wrong_size("3x4", "9x9")
@@ -731,7 +741,7 @@ test "if the specks can't be saved, it exits with 3 and leaves --out as it was" 
     ("full.csv", "the disk is full"),
   )
   before = each<Text?>(none, "old")
-  with_map(() => {
+  with_map(small_map, () => {
     if before is some(text) { write_file("out.json", text) }
     scenarios.main_host().edit_disk(disk => {
       disk.denied = ["private.csv"]
@@ -746,7 +756,7 @@ test "if the specks can't be saved, it exits with 3 and leaves --out as it was" 
 
 // The two files aren't changed as one, so each is checked while the other is already up to date.
 test "whatever fails, the specks and the contacts are each old or new" with scenarios {
-  with_map(() => {
+  with_map(small_map, () => {
     both = "{command} --min-area 2 --specks specks.csv"
     expect run_command(both).exit_code == 0
     write_file(each("out.json", "specks.csv"), "old")
@@ -754,13 +764,13 @@ test "whatever fails, the specks and the contacts are each old or new" with scen
   })
 }
 
-const misread_as_13: [(Str, Str); 2] = [
-  ("0_0", "1 1 1/3 3 3/3 3 3"),
-  ("0_1", "1 1 1/13 13 13/13 13 13"),
+const misread_as_13: Files = [
+  ("0_0.tile", "1 1 1/3 3 3/3 3 3"),
+  ("0_1.tile", "1 1 1/13 13 13/13 13 13"),
 ]
 
 test "--merge mends a contact that a misread code broke, and changes no tile" with scenarios {
-  with_tiles(misread_as_13, () => {
+  with_map(misread_as_13, () => {
     expect run_command("{command} --merge 13=3") == CommandResult { stdout: header }
     expect read_file("out.json") is some(saved)
       and saved.count("LineString") == 1
@@ -771,7 +781,7 @@ test "--merge mends a contact that a misread code broke, and changes no tile" wi
 }
 
 test "seam points have the new codes, and the lower new code is on the left" with scenarios {
-  with_tiles(misread_as_13, () => {
+  with_map(misread_as_13, () => {
     expect run_command("{command} --merge 13=0 --merge 99=5 --merge 13=0") == CommandResult {
       exit_code: 1,
       stdout: "{header}2,0.5,unmatched_end,0_0.tile,0_1.tile,1,3\n"
@@ -786,14 +796,18 @@ test "seam points have the new codes, and the lower new code is on the left" wit
 }
 
 test "no contact runs between three kinds of alluvium that are merged" with scenarios {
-  with_tiles([("0_0", "41 41 42/43 42 42/43 43 41"), ("0_1", "43 43 41/41 41 41/42 42 42")], () => {
-    expect run_command("{command} --merge 42=41 --merge 43=41") == CommandResult { stdout: header }
-    expect read_file("out.json") is some(saved) and not saved.contains("LineString")
-  })
+  with_map(
+    [("0_0.tile", "41 41 42/43 42 42/43 43 41"), ("0_1.tile", "43 43 41/41 41 41/42 42 42")],
+    () => {
+      expect run_command("{command} --merge 42=41 --merge 43=41")
+        == CommandResult { stdout: header }
+      expect read_file("out.json") is some(saved) and not saved.contains("LineString")
+    },
+  )
 }
 
 test "negative codes can be merged" with scenarios {
-  with_tiles([("0_0", "-9999 -9999/-1 -1/-1 -1"), ("0_1", "5 5/5 5/5 5")], () => {
+  with_map([("0_0.tile", "-9999 -9999/-1 -1/-1 -1"), ("0_1.tile", "5 5/5 5/5 5")], () => {
     expect run_command("{command} --merge -9999=-2 --merge -1=-2") == CommandResult {
       exit_code: 1,
       stdout: "{header}1,0,different_unit,0_0.tile,0_1.tile,-2,-2\n"
@@ -804,9 +818,12 @@ test "negative codes can be merged" with scenarios {
 }
 
 test "patches are measured after merging, and --specks has the new codes" with scenarios {
-  tiles = [("0_0", "1 1 1/1 41 43/1 1 1/1 1 1/1 1 1"), ("0_1", "1 1 1/42 1 1/1 1 1/1 42 1/1 1 1")]
+  tiles: Files = [
+    ("0_0.tile", "1 1 1/1 41 43/1 1 1/1 1 1/1 1 1"),
+    ("0_1.tile", "1 1 1/42 1 1/1 1 1/1 42 1/1 1 1"),
+  ]
   options = "--merge 41=40 --merge 42=40 --merge 43=40 --min-area 2 --specks specks.csv"
-  with_tiles(tiles, () => {
+  with_map(tiles, () => {
     expect run_command("{command} {options}")
       == CommandResult { stdout: header, stderr: one_removed }
     expect read_file("specks.csv") == "{specks_header}3,3,1,40,1\n"
@@ -814,7 +831,7 @@ test "patches are measured after merging, and --specks has the new codes" with s
 }
 
 test "--keep protects a merged unit by any of its codes" with scenarios {
-  with_tiles([("0_0", "1 1 1 1 1 1 1/1 13 1 3 1 7 1/1 1 1 1 1 1 1")], () => {
+  with_map([("0_0.tile", "1 1 1 1 1 1 1/1 13 1 3 1 7 1/1 1 1 1 1 1 1")], () => {
     options = "--merge 13=3 --merge 23=3 --min-area 2 --keep {each(3, 13, 23)} --specks specks.csv"
     expect run_command("{command} {options}")
       == CommandResult { stdout: header, stderr: one_removed }
@@ -836,7 +853,7 @@ test "a bad --merge is refused by name, and neither file is made or changed" wit
     ("--merge 2=2", "--merge can't have 2 as both a FROM and a TO"),
   )
   files = each("-o old", "-o old --min-area 2 --specks new", "-o new --min-area 2 --specks old")
-  with_tiles(misread_as_13, () => {
+  with_map(misread_as_13, () => {
     write_file("old", "old")
     expect run_command("map {files} {options}") == refusal(message)
     expect read_file("old") == "old" and read_file("new") is none
@@ -847,18 +864,12 @@ test "with --merge, a run is that of tiles that were edited by hand" (seed: u64)
   (scans, pairs) = (misread_map(seed), random_merges(seed))
   merging = pairs.map(((from, to)) => "--merge {from}={to}").join(" ")
   cleaning = if seed % 2 == 0 { "" } else { " --min-area {1 + seed % 7} --specks specks.csv" }
-  scenarios.run(main, autostart: false, () => {
-    write_tiles(model.with_merges(scans, pairs))
-    expected = (run_command(command + cleaning), read_file("out.json"), read_file("specks.csv"))
-    write_tiles(scans)
-    result =
-      run_command("map -o merged.json {merging}{cleaning.replace("specks.csv", "merged.csv")}")
-    expect (result, read_file("merged.json"), read_file("merged.csv")) == expected
-  })
+  expect outcome_of(files_of(scans), "{command} {merging}{cleaning}")
+    == outcome_of(files_of(model.with_merges(scans, pairs)), command + cleaning)
 }
 
 test "a tile's spacing, byte-order mark and leading zeros make no difference" with scenarios {
-  with_tiles([("0_0", "\u{feff}1\t1 1\r\n\r\n2  2 2"), ("00_01", "1 1/3 3/")], () => {
+  with_map([("0_0.tile", "\u{feff}1\t1 1\r\n\r\n2  2 2"), ("00_01.tile", "1 1/3 3/")], () => {
     expect run_command("map -o out.json") == CommandResult {
       exit_code: 1,
       stdout: "{header}2,0.5,unmatched_end,0_0.tile,00_01.tile,1,2\n"
@@ -869,8 +880,13 @@ test "a tile's spacing, byte-order mark and leading zeros make no difference" wi
 }
 
 test "seams between blank tiles of different units are listed seam by seam" with scenarios {
-  tiles = [("0_0", "1 1/1 1"), ("0_1", "2 2/2 2"), ("1_0", "3 3/3 3"), ("1_1", "3 3/3 3")]
-  with_tiles(tiles, () => {
+  tiles: Files = [
+    ("0_0.tile", "1 1/1 1"),
+    ("0_1.tile", "2 2/2 2"),
+    ("1_0.tile", "3 3/3 3"),
+    ("1_1.tile", "3 3/3 3"),
+  ]
+  with_map(tiles, () => {
     expect run_command(command) == CommandResult {
       exit_code: 1,
       stdout: "{header}1,0,different_unit,0_0.tile,0_1.tile,1,1\n"
@@ -885,8 +901,12 @@ test "seams between blank tiles of different units are listed seam by seam" with
 }
 
 test "a subfolder's tiles aren't part of the map" with scenarios {
-  with_tiles([("0_0", "1 1 1/2 2 2"), ("more/0_1", "1 1 1/3 3 3")], () => {
-    write_file("map/legend.txt", "1 granite\n")
+  files: Files = [
+    ("0_0.tile", "1 1 1/2 2 2"),
+    ("more/0_1.tile", "1 1 1/3 3 3"),
+    ("legend.txt", "1 granite"),
+  ]
+  with_map(files, () => {
     expect run_command("{command} --size 3x2") == CommandResult { stdout: header }
   })
 }
@@ -894,7 +914,7 @@ test "a subfolder's tiles aren't part of the map" with scenarios {
 test "a kept unit's misread seam cells are listed under its new code" with scenarios {
   west = "1 1 1/1 1 13/1 1 1/1 1 3/1 1 1"
   east = "1 1 1/1 1 1/1 7 1/1 1 1/1 1 1"
-  with_tiles([("0_0", west), ("0_1", east)], () => {
+  with_map([("0_0.tile", west), ("0_1.tile", east)], () => {
     expect run_command("{command} --merge 13=3 --min-area 2 --keep 13") == CommandResult {
       exit_code: 1,
       stdout: "{header}2,0.5,unmatched_end,0_0.tile,0_1.tile,1,3\n"
@@ -907,7 +927,7 @@ test "a kept unit's misread seam cells are listed under its new code" with scena
 }
 
 test "a speck may take a no-data code" with scenarios {
-  with_tiles([("0_0", "-9999 -9999 -9999/-9999 7 -9999/1 1 1")], () => {
+  with_map([("0_0.tile", "-9999 -9999 -9999/-9999 7 -9999/1 1 1")], () => {
     expect run_command("{command} --min-area 2 --specks specks.csv")
       == CommandResult { stdout: header, stderr: one_removed }
     expect read_file("specks.csv") == "{specks_header}1,1,1,7,-9999\n"
@@ -917,7 +937,7 @@ test "a speck may take a no-data code" with scenarios {
 test "a thin dike that's merged to a lower code than its host's is drawn as loose cells"
     with scenarios {
   (merging, rings) = each(("", 1), (" --merge 13=3", 3))
-  with_tiles([("0_0", "5 5 5 5 5/5 13 5 5 5/5 5 13 5 5/5 5 5 13 5/5 5 5 5 5")], () => {
+  with_map([("0_0.tile", "5 5 5 5 5/5 13 5 5 5/5 5 13 5 5/5 5 5 13 5/5 5 5 5 5")], () => {
     expect run_command(command + merging + each("", " --min-area 3")).exit_code == 0
     expect read_file("out.json") is some(saved) and saved.count("LineString") == rings
   })
@@ -932,7 +952,7 @@ test "a tile's name is reported first, and otherwise --out comes before --specks
     ("private.json", "map/0_1.tile", refusal("--specks would overwrite the tile 0_1.tile")),
     ("private.json", "private.csv", failed_save("contacts", "private.json", "access is denied")),
   )
-  with_map(() => {
+  with_map(small_map, () => {
     scenarios.main_host().edit_disk(disk => { disk.denied = ["private.json", "private.csv"] })
     expect run_command("map -o {out} --min-area 2 --specks {csv}") == expected
   })
