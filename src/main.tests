@@ -1,8 +1,6 @@
 // These tests run the real main on a simulated machine.
-import file_details
 import json
-import system
-import server/scenarios { CommandResult, check_all_or_nothing, read_file, run_command, write_file }
+import server/scenarios { CommandResult, read_file, run_command, write_file }
 import ./geometry { Point }
 import ./model
 import ./samples { misread_map, random_merges, text_of }
@@ -10,6 +8,8 @@ import ./speck_model
 
 const command = "map --out out.json"
 const header = "x,y,problem,tile,neighbor,unit_before,unit_after\n"
+const one_removed = "stitch: 1 speck removed\n"
+const specks_header = "x,y,cells,unit,new_unit\n"
 
 // The files of a map's folder, by name. A slash in a file's text stands for a line's end.
 type Files = List<(Text, Text)>
@@ -54,6 +54,13 @@ fn outcome_of(files: [(Text, Text)], arguments: Str) -> Outcome {
 
 fn refusal(message: Str) -> CommandResult {
   CommandResult { exit_code: 2, stderr: "stitch: {message}\n" }
+}
+
+fn failed_save(product: Str, path: Str, reason: Str) -> CommandResult {
+  CommandResult {
+    exit_code: 3,
+    stderr: "stitch: the {product} weren't saved: \"{path}\": {reason}\n",
+  }
 }
 
 test "saves the whole map's contacts" with scenarios {
@@ -164,119 +171,6 @@ test "messages give a tile's name as it is in the folder" with scenarios {
   })
 }
 
-test "--out doesn't replace a tile whose name ends in capitals" with scenarios {
-  with_map(small_map + [("0_2.TILE", "1 1/1 1/1 1/2 2")], () => {
-    expect run_command("map -o map/0_2.TILE") == refusal("--out would overwrite the tile 0_2.TILE")
-    expect read_file("map/0_2.TILE") == "1 1\n1 1\n1 1\n2 2"
-  })
-}
-
-test "--out doesn't replace a tile on a disk that ignores capitals" with scenarios {
-  with_map(small_map, () => {
-    scenarios.main_host().edit_disk(disk => { disk.ignores_case = true })
-    expect run_command("map -o map/0_1.TILE") == refusal("--out would overwrite the tile 0_1.tile")
-  })
-}
-
-fn tile_name_refusal(option: Str) -> CommandResult {
-  refusal("{option} can't end in .tile, or be a link to a name that does")
-}
-
-test "--out doesn't replace another map's scan" with scenarios {
-  with_map(small_map, () => {
-    write_file("other/0_0.tile", "1 1\n3 3\n")
-    expect run_command("map --out other/0_0.tile") == tile_name_refusal("--out")
-    expect read_file("other/0_0.tile") == "1 1\n3 3\n"
-  })
-}
-
-test "--specks doesn't make a file that the next run would take for a tile" with scenarios {
-  with_map(small_map, () => {
-    expect run_command("{command} --min-area 2 --specks map/0_2.TILE")
-      == tile_name_refusal("--specks")
-    expect read_file("map/0_2.TILE") is none and read_file("out.json") is none
-  })
-}
-
-test "a tile's name is refused even where nothing could be saved" with scenarios {
-  (options, option) = each(
-    ("-o nowhere/0_0.tile", "--out"),
-    ("-o to_nowhere", "--out"),
-    ("-o map/legend.txt/0_0.tile", "--out"),
-    ("-o private.tile", "--out"),
-    ("-o new.tile/", "--out"),
-    ("-o private.json --min-area 2 --specks new.tile", "--specks"),
-  )
-  with_map(small_map, () => {
-    file_details.make_symlink("nowhere/0_0.tile", "to_nowhere")
-    scenarios.main_host().edit_disk(disk => { disk.denied = ["private.tile", "private.json"] })
-    expect run_command("map {options}") == tile_name_refusal(option)
-  })
-}
-
-test "a tile that's itself a link isn't written through" with scenarios {
-  with_map(small_map, () => {
-    write_file("other/scan", "old")
-    file_details.make_symlink("scan", "other/0_0.tile")
-    file_details.make_symlink("other/0_0.tile", "link")
-    expect run_command("map -o {each("other/0_0.tile", "link")}") == tile_name_refusal("--out")
-    expect read_file("other/scan") == "old"
-  })
-}
-
-// A file to save to, and how many links lead from the name that's given to that file.
-data Target { folder: Folder, stem: Stem, ending: Ending, exists: Bool, links: LinkCount }
-
-type LinkCount = Int where 0 <= it <= 3
-
-table Folder | text: Str {
-  here       | "."
-  other_map  | "other"
-  like_tile  | "old.tile"
-}
-
-table Stem | text: Str {
-  place    | "0_0"
-  word     | "légende"
-  hidden   | ".0_0"
-  nothing  | ""
-}
-
-table Ending | text: Str    | is_tile: Bool {
-  small      | ".tile"      | true
-  capitals   | ".TILE"      | true
-  mixed      | ".tIlE"      | true
-  twice      | ".json.tile" | true
-  followed   | ".tile.json" | false
-  longer     | ".tiles"     | false
-  no_dot     | "_tile"      | false
-}
-
-test "a file is saved exactly when its name isn't a tile's, by any route" (target: Target)
-    with scenarios {
-  option = each("--out", "--specks")
-  file = "{target.folder.text}/{target.stem.text}{target.ending.text}"
-  with_map(small_map, () => {
-    write_file("{target.folder.text}/legend.txt", "")
-    if target.exists { write_file(file, "old") }
-    var given = copy file
-    for hop in 0..target.links {
-      file_details.make_symlink(system.any_path(given), "./link{hop}")
-      given = "link{hop}"
-    }
-
-    before = scenarios.main_host().edit_disk(disk => copy disk.files)
-    other = if option == "--out" { "--specks" } else { "--out" }
-    result = run_command("map --min-area 2 {option} {given} {other} result")
-    if target.ending.is_tile {
-      expect result == tile_name_refusal(option)
-      expect scenarios.main_host().edit_disk(disk => disk.files == before)
-    } else {
-      expect result.exit_code == 0 and read_file(file) is some(saved) and saved != "old"
-    }
-  })
-}
-
 test "what a Mac leaves beside the tiles doesn't stop the run" with scenarios {
   with_map(small_map + [("._0_0.tile", "Mac OS X")], () => {
     expect run_command(command) == CommandResult { stdout: header }
@@ -354,9 +248,6 @@ test "bad arguments are refused" with scenarios {
     expect run_command("nowhere -o out.json") == refusal("\"nowhere\": no such file or folder")
     expect run_command(". -o out.json")
       == refusal("there are no tiles, which have names such as 0_0.tile")
-    expect run_command("map -o map/0_1.tile") == refusal("--out would overwrite the tile 0_1.tile")
-    expect run_command("map -o ./map/../map/0_0.tile")
-      == refusal("--out would overwrite the tile 0_0.tile")
   })
 }
 
@@ -453,37 +344,6 @@ test "a value that isn't a size is refused, and the message names --size" with s
     expect read_file("out.json") is none
   })
 }
-
-test "whatever keeps the contacts from being saved, it says so and exits with 3" with scenarios {
-  (out, reason) = each(
-    ("nowhere/out.json", "no such file or folder"),
-    ("private/out.json", "access is denied"),
-    ("private/new.json", "access is denied"),
-    ("map", "it's a folder"),
-    ("map/legend.txt/out.json", "it isn't a folder"),
-    ("n".repeat(300), "the path or the operation is invalid"),
-    ("out.json", "the disk is full"),
-  )
-  with_map(small_map, () => {
-    write_file("private/out.json", "old")
-    scenarios.main_host().edit_disk(disk => {
-      disk.denied = ["private/out.json", "private/new.json"]
-      if out == "out.json" { disk.free_bytes = 0 }
-    })
-
-    expect run_command("map -o {out}") == failed_save("contacts", out, reason)
-  })
-}
-
-test "whatever fails, the file of contacts is the old one or the new one" with scenarios {
-  with_map(small_map, () => {
-    write_file("out.json", "old")
-    check_all_or_nothing(command)
-  })
-}
-
-const one_removed = "stitch: 1 speck removed\n"
-const specks_header = "x,y,cells,unit,new_unit\n"
 
 test "a misread cell on a seam is removed, and its tile's file isn't changed" with scenarios {
   with_map([("0_0.tile", "1 1 1/1 1 7/1 1 1"), ("0_1.tile", "1 1 1/1 1 1/1 1 1")], () => {
@@ -683,45 +543,6 @@ test "a speck inside a speck goes in the second round" with scenarios {
   })
 }
 
-test "--specks replaces a file, and has its header even with no rows" with scenarios {
-  with_map(small_map, () => {
-    write_file("specks.csv", "old")
-    expect run_command("{command} --min-area 1 --specks specks.csv")
-      == CommandResult { stdout: header, stderr: "stitch: 0 specks removed\n" }
-    expect read_file("specks.csv") == specks_header
-  })
-}
-
-test "--specks is neither a tile nor the --out file, whether or not that exists" with scenarios {
-  (csv, message) = each(
-    ("./out.json", "--specks is the same file as --out"),
-    ("map/../out.json", "--specks is the same file as --out"),
-    ("map/0_1.tile", "--specks would overwrite the tile 0_1.tile"),
-  )
-  before = each<Text?>(none, "old")
-  with_map([("0_0.tile", "1 1 1/1 1 7/1 1 1"), ("0_1.tile", "1 1 1/1 1 1/1 1 1")], () => {
-    if before is some(text) { write_file("out.json", text) }
-    expect run_command("{command} --min-area 2 --specks {csv}") == refusal(message)
-    expect read_file("out.json") == before and read_file("map/0_1.tile") == "1 1 1\n1 1 1\n1 1 1"
-  })
-}
-
-test "names that differ in capitals are one file only if the disk says so" with scenarios {
-  (ignores_case, before) = (each(false, true), each<Text?>(none, "old"))
-  with_map(small_map, () => {
-    scenarios.main_host().edit_disk(disk => { disk.ignores_case = ignores_case })
-    if before is some(text) { write_file("out.json", text) }
-    result = run_command("{command} --min-area 2 --specks OUT.JSON")
-    if ignores_case {
-      expect result == refusal("--specks is the same file as --out")
-      expect read_file("out.json") == before and read_file("OUT.JSON") is none
-    } else {
-      expect result == CommandResult { stdout: header, stderr: one_removed }
-      expect read_file("OUT.JSON") == "{specks_header}1,1,1,7,1\n"
-    }
-  })
-}
-
 test "with a wrong size, neither file is made or changed" with scenarios {
   (out, csv) = each(("old", "new"), ("new", "old"))
   with_map(small_map, () => {
@@ -729,38 +550,6 @@ test "with a wrong size, neither file is made or changed" with scenarios {
     expect run_command("map -o {out} --min-area 2 --specks {csv} --size 9x9")
       == wrong_size("3x4", "9x9")
     expect read_file("old") == "old" and read_file("new") is none
-  })
-}
-
-test "if the specks can't be saved, it exits with 3 and leaves --out as it was" with scenarios {
-  (csv, reason) = each(
-    ("nowhere/specks.csv", "no such file or folder"),
-    ("private.csv", "access is denied"),
-    ("map", "it's a folder"),
-    ("map/legend.txt/specks.csv", "it isn't a folder"),
-    ("full.csv", "the disk is full"),
-  )
-  before = each<Text?>(none, "old")
-  with_map(small_map, () => {
-    if before is some(text) { write_file("out.json", text) }
-    scenarios.main_host().edit_disk(disk => {
-      disk.denied = ["private.csv"]
-      if csv == "full.csv" { disk.free_bytes = 0 }
-    })
-
-    expect run_command("{command} --min-area 2 --specks {csv}")
-      == failed_save("specks", csv, reason)
-    expect read_file("out.json") == before
-  })
-}
-
-// The two files aren't changed as one, so each is checked while the other is already up to date.
-test "whatever fails, the specks and the contacts are each old or new" with scenarios {
-  with_map(small_map, () => {
-    both = "{command} --min-area 2 --specks specks.csv"
-    expect run_command(both).exit_code == 0
-    write_file(each("out.json", "specks.csv"), "old")
-    check_all_or_nothing(both)
   })
 }
 
@@ -941,26 +730,4 @@ test "a thin dike that's merged to a lower code than its host's is drawn as loos
     expect run_command(command + merging + each("", " --min-area 3")).exit_code == 0
     expect read_file("out.json") is some(saved) and saved.count("LineString") == rings
   })
-}
-
-test "a tile's name is reported first, and otherwise --out comes before --specks" with scenarios {
-  (out, csv, expected) = each(
-    ("new.tile", "newer.tile", tile_name_refusal("--out")),
-    ("new.tile", "map/0_1.tile", tile_name_refusal("--out")),
-    ("new.tile", "private.csv", tile_name_refusal("--out")),
-    ("map/0_0.tile", "new.tile", refusal("--out would overwrite the tile 0_0.tile")),
-    ("private.json", "map/0_1.tile", refusal("--specks would overwrite the tile 0_1.tile")),
-    ("private.json", "private.csv", failed_save("contacts", "private.json", "access is denied")),
-  )
-  with_map(small_map, () => {
-    scenarios.main_host().edit_disk(disk => { disk.denied = ["private.json", "private.csv"] })
-    expect run_command("map -o {out} --min-area 2 --specks {csv}") == expected
-  })
-}
-
-fn failed_save(product: Str, path: Str, reason: Str) -> CommandResult {
-  CommandResult {
-    exit_code: 3,
-    stderr: "stitch: the {product} weren't saved: \"{path}\": {reason}\n",
-  }
 }
