@@ -94,7 +94,7 @@ fn contact_along(map: Mosaic, pieces: [Piece], chain: Chain) -> Contact {
     piece = pieces[index]
     for point in piece.segment.points {
       // Each segment begins on the point where the one before it ended.
-      on_map = map.on_map(piece.place, point)
+      on_map = map.frame.on_map(piece.place, point)
       if points.last() != on_map { extend_line(edit points, on_map) }
     }
   }

@@ -6,6 +6,9 @@ import ./raster { Extent }
 
 pub data TileSize { width: Extent, height: Extent }
 
+// A tile in any form, such as packed or traced.
+pub trait Tile { size(self) -> TileSize }
+
 pub type Frame { pub readonly size: MapSize, column_starts: List<Int>, row_starts: List<Int> }
 
 // A tile that isn't as wide as the first in its column, or as high as the first in its row.
@@ -19,8 +22,14 @@ pub Misfit is Shown {
   }
 }
 
-// The sizes are in the grid's order.
-pub fn Frame.new(layout: Grid, sizes: [TileSize]) -> Frame {
+// The tiles are in the grid's order.
+pub fn Frame.new<T: Tile>(layout: Grid, tiles: [T]) -> Frame {
+  claim succeeds == lines_up(layout, tiles)
+  claim if succeeds {
+    result.closes_seams(layout, tiles) and result.spans(layout, tiles)
+  }
+
+  sizes = tiles.map(tile => tile.size())
   for place in layout.places() {
     check_fit(layout, sizes, place, Place { ..place, row: 0 }, :columns)
     check_fit(layout, sizes, place, Place { ..place, column: 0 }, :rows)
@@ -75,3 +84,41 @@ fn starts_of(sizes: [Extent]) -> List<Int> {
 
 // How many cells a line of tiles covers, given that each shares one with the next.
 fn span_of(sizes: [Extent]) -> Int { sizes.sum() - (sizes.size - 1) }
+
+// Whether each tile is as wide as the first in its column, and as high as the first in its row.
+pub spec fn lines_up<T: Tile>(layout: Grid, tiles: [T]) -> Bool {
+  every place: Place {
+    if layout.has(place) {
+      tiles.get(place.row * layout.columns + place.column) is some(tile)
+        and tiles.get(place.column)?.size().width == tile.size().width
+        and tiles.get(place.row * layout.columns)?.size().height == tile.size().height
+    }
+  }
+}
+
+// Whether the two tiles of each seam put its first cell at the same point of the map.
+pub spec fn Frame.closes_seams<T: Tile>(self, layout: Grid, tiles: [T]) -> Bool {
+  every seam: grid.Seam {
+    if grid.is_seam_of(layout, seam) {
+      near = tiles[layout.index_of(seam.near)].size()
+      corner = if seam.is_vertical() {
+        Point { x: 2 * (near.width - 1), y: 0 }
+      } else {
+        Point { x: 0, y: 2 * (near.height - 1) }
+      }
+
+      @on_map(seam.near, corner) == @on_map(seam.far, Point { x: 0, y: 0 })
+    }
+  }
+}
+
+// Whether the size runs from the first cell of the northwest tile to the last of the southeast one.
+pub spec fn Frame.spans<T: Tile>(self, layout: Grid, tiles: [T]) -> Bool {
+  southeast = Place { row: layout.rows - 1, column: layout.columns - 1 }
+  last = tiles[layout.index_of(southeast)].size()
+  start = @on_map(Place { row: 0, column: 0 }, Point { x: 0, y: 0 })
+  end = @on_map(southeast, Point { x: 2 * (last.width - 1), y: 2 * (last.height - 1) })
+  start == Point { x: 0, y: 0 }
+    and end.x == 2 * (@size.width - 1)
+    and end.y == 2 * (@size.height - 1)
+}

@@ -37,7 +37,7 @@ claim before io.save_or_print(saved, _) {
 // that was given.
 claim before io.save_or_print(_, _) {
   Mosaic.new returned _ and any cli.read<Options>(_) returned given {
-    every Mosaic.new(_, _) returned made { given.size is none or given.size == made.size }
+    every Mosaic.new(_, _) returned made { given.size is none or given.size == made.frame.size }
   }
 }
 
@@ -80,7 +80,7 @@ fn run(options: Options) -> Int {
   }
 
   claim after Mosaic.new(_, _) returned made {
-    if options.size is none or options.size == made.size { io.save_or_print called }
+    if options.size is none or options.size == made.frame.size { io.save_or_print called }
   }
 
   // The seam points are listed once the contacts are saved, and the result is their count.
@@ -94,7 +94,7 @@ fn run(options: Options) -> Int {
   folder = TileFolder.open(options.tiles.path())
   outputs = check_targets(options.out.path(), options.specks?.path(), folder)
   stitched = stitch_tiles(folder, merged, options.rule(merged))
-  check_size(stitched.map.size, options.size)
+  check_size(stitched.map.frame.size, options.size)
   outputs.save(stitched)
 
   // This comes before the list, so that it's given even if the list can't be printed.

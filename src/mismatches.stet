@@ -73,7 +73,7 @@ fn point_on(map: Mosaic, seam: Seam, distance: Int) -> Point {
     Point { x: distance, y: 0 }
   }
 
-  map.on_map(seam.far, in_tile)
+  map.frame.on_map(seam.far, in_tile)
 }
 
 spec fn lists(found: Mismatch, end: End, tile: Place, neighbor: Place) -> Bool {

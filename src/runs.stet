@@ -1,5 +1,6 @@
 // A tile as runs of equal cells. Its memory grows with its contacts and not with its cells, so a
 // whole map can be held this way.
+import ./frame { Tile, TileSize }
 import ./raster { Extent, Raster, Unit }
 
 // The cells of one row, from the column `start` up to but not including `end`.
@@ -12,6 +13,14 @@ pub type PackedTile {
 }
   // The runs are in reading order, and each cell is in just one.
   claim leads_up_to(@runs, @width, 0, @height)
+
+pub PackedTile is Tile {
+  fn size(self) -> TileSize {
+    claim result.width == @width and result.height == @height
+
+    TileSize { width: @width, height: @height }
+  }
+}
 
 pub fn pack(tile: Raster) -> PackedTile {
   claim result.width == tile.width and result.height == tile.height

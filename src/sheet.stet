@@ -1,5 +1,5 @@
 // The whole map as packed tiles, with a number for each run, and the cells that the tiles share.
-import ./frame { Frame, TileSize }
+import ./frame { Frame, lines_up }
 import ./geometry { Point }
 import ./grid { Grid, Place }
 import ./raster { Unit }
@@ -26,7 +26,7 @@ pub fn Sheet.new(take layout: Grid, take tiles: List<PackedTile>) -> Sheet {
     identical(result.layout, layout) and identical(result.tiles, tiles)
   }
 
-  frame = Frame.new(layout, tiles.map(tile => TileSize { width: tile.width, height: tile.height }))
+  frame = Frame.new(layout, tiles)
   var first_runs = List<Int>(), units = List<Unit>()
   for tile in tiles {
     first_runs.push(units.size)
@@ -193,16 +193,6 @@ pub spec fn Sheet.are_touching(self, a: Cell, b: Cell) -> Bool {
     and -1 <= a.column - b.column <= 1
     and -1 <= a.row - b.row <= 1
     and @unit_at(a) == @unit_at(b)
-}
-
-spec fn lines_up(layout: Grid, tiles: [PackedTile]) -> Bool {
-  every place: Place {
-    if layout.has(place) {
-      tiles.get(place.row * layout.columns + place.column) is some(tile)
-        and tiles.get(place.column)?.width == tile.width
-        and tiles.get(place.row * layout.columns)?.height == tile.height
-    }
-  }
 }
 
 spec fn are_numbered(tiles: [PackedTile], first_runs: [Int], units: [Unit]) -> Bool {

@@ -3,6 +3,7 @@ part proofs/workers
 
 import cores
 import ./board { Board, Rim, SeamJob, StitchedSeam }
+import ./frame { Tile, TileSize }
 import ./grid { Grid, Place }
 import ./raster { Extent, Raster }
 import ./seams
@@ -12,6 +13,14 @@ locked port Progress = Board { mark_traced, claim_seam, record, take_stitched }
 
 // All that's kept of a tile, so a worker only holds one raster at a time.
 pub data TracedTile { width: Extent, height: Extent, segments: List<Segment> }
+
+pub TracedTile is Tile {
+  fn size(self) -> TileSize {
+    claim result.width == @width and result.height == @height
+
+    TileSize { width: @width, height: @height }
+  }
+}
 
 // The tiles and the seams are in the grid's order, whichever finished first.
 pub data Survey { tiles: List<TracedTile>, seams: List<StitchedSeam> }
