@@ -2,6 +2,11 @@
 
 pub data Place { row: Int, column: Int }
 
+// Whether this tile is earlier in the grid's order, which goes row by row.
+pub spec fn Place.comes_before(self, other: Place) -> Bool {
+  @row < other.row or @row == other.row and @column < other.column
+}
+
 // The line that a tile shares with the one to its east or south. Each seam has just one such name.
 pub data Seam { near: Place, far: Place }
 

@@ -94,6 +94,14 @@ pub spec fn Groups.count(self) -> Int { @parents.size }
 
 pub spec fn Groups.root(self, item: Int) -> Int { root_in(@parents, item) }
 
+pub spec fn splits_no_group(before: Groups, after: Groups) -> Bool {
+  every a in 0..before.count() {
+    every b in 0..before.count() {
+      if before.root(a) == before.root(b) { after.root(a) == after.root(b) }
+    }
+  }
+}
+
 spec fn root_in(parents: [Int], item: Int) -> Int {
   claim result <= item
   claim if leads_down(parents) and 0 <= item < parents.size {

@@ -60,7 +60,7 @@ pub fn find_large(map: Sheet, found: Patches, min_area: Int) -> List<Bool> {
 
 fn join_all(edit outcrops: Groups, patch: Int, others: [Int]) {
   claim outcrops.count() == (old outcrops).count()
-    and patches.splits_no_group(old outcrops, outcrops)
+    and groups.splits_no_group(old outcrops, outcrops)
   claim every other in others { outcrops.root(other) == outcrops.root(patch) }
 
   for other in others { outcrops.join(patch, other) }
@@ -71,12 +71,12 @@ fn small_patches_before(map: Sheet, found: Patches, min_area: Int, cell: Cell) -
   proved require map.has(cell)
   claim every other: Cell {
     if are_small_readings(map, found, min_area, other, cell)
-        and sheet.comes_before(other.place, cell.place) {
+        and other.place.comes_before(cell.place) {
       result.has(found.of_run[map.run_at(other)])
     }
   }
 
-  map.earlier_readings(cell).filter_map(other => small_patch_at(map, found, min_area, other))
+  map.earlier_readings(cell).filter_map(other => small_patch_at(map, found, min_area, try other))
 }
 
 // The number of this cell's patch, if that's small.
@@ -105,7 +105,7 @@ spec fn is_chained(
 ) -> Bool {
   every other: Cell {
     if are_small_readings(map, found, min_area, other, cell)
-        and sheet.comes_before(other.place, cell.place) {
+        and other.place.comes_before(cell.place) {
       outcrops.root(found.of_run[map.run_at(other)])
         == outcrops.root(found.of_run[map.run_at(cell)])
     }

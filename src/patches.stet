@@ -2,7 +2,7 @@
 // corners, through any number of tiles.
 import ./geometry { Point }
 import ./grid { Place }
-import ./groups { Groups }
+import ./groups { Groups, splits_no_group }
 import ./raster { Unit }
 import ./runs { Run }
 import ./sheet { Cell, Sheet }
@@ -142,14 +142,6 @@ pub spec fn have_their_units(all: [Patch], map: Sheet, of_run: [Int]) -> Bool {
 spec fn mixes_no_units(groups: Groups, map: Sheet) -> Bool {
   groups.count() == map.units.size
     and every run, unit in map.units { map.units.get(groups.root(run)) == unit }
-}
-
-pub spec fn splits_no_group(before: Groups, after: Groups) -> Bool {
-  every a in 0..before.count() {
-    every b in 0..before.count() {
-      if before.root(a) == before.root(b) { after.root(a) == after.root(b) }
-    }
-  }
 }
 
 spec fn has_joined_touching(groups: Groups, map: Sheet, place: Place) -> Bool {

@@ -64,38 +64,24 @@ pub fn Sheet.first_reading(self, cell: Cell) -> Cell {
   proved require @has(cell)
   claim @is_same_reading(result, cell)
   claim every other: Cell {
-    if @is_same_reading(other, cell) { result == other or comes_before(result.place, other.place) }
+    if @is_same_reading(other, cell) { result == other or result.place.comes_before(other.place) }
   }
 
-  unit = @unit_at(cell)
-
-  // At a corner, the tiles to the northwest and the northeast have the cell too.
-  if @to_north(cell) is some(north) {
-    if @to_west(north) is some(northwest) and @unit_at(northwest) == unit { return northwest }
-    if @unit_at(north) == unit { return north }
-    if @to_east(north) is some(northeast) and @unit_at(northeast) == unit { return northeast }
-  }
-
-  if @to_west(cell) is some(west) and @unit_at(west) == unit { return west }
-  cell
+  alike = @earlier_readings(cell).first_where(other => @reads_alike(other, cell))
+  if alike is some(some(first)) { first } else { cell }
 }
 
-// Returns the same cell in each earlier tile that has it, however that tile reads it.
-pub fn Sheet.earlier_readings(self, cell: Cell) -> List<Cell> {
+// Returns the same cell in the tiles to the northwest, north, northeast and west, which is their
+// order in the grid. Each is none if that tile doesn't have the cell.
+pub fn Sheet.earlier_readings(self, cell: Cell) -> [Cell?; 4] {
   proved require @has(cell)
   claim every other: Cell {
-    result.has(other) == (@is_same_cell(other, cell) and comes_before(other.place, cell.place))
+    result.has(other) == (@is_same_cell(other, cell) and other.place.comes_before(cell.place))
   }
 
-  var found = List<Cell>()
-  if @to_north(cell) is some(north) {
-    if @to_west(north) is some(northwest) { found.push(northwest) }
-    found.push(north)
-    if @to_east(north) is some(northeast) { found.push(northeast) }
-  }
-
-  if @to_west(cell) is some(west) { found.push(west) }
-  found
+  west = @to_west(cell)
+  north = @to_north(cell) else return [none, none, none, west]
+  [@to_west(north), north, @to_east(north), west]
 }
 
 // Whether an earlier tile shows the side between these two cells, and reads both of them alike.
@@ -171,10 +157,6 @@ pub spec fn Sheet.is_same_cell(self, a: Cell, b: Cell) -> Bool {
   (first, second) = (@tile(a.place), @tile(b.place))
   is_same_line(b.place.column - a.place.column, a.column, first.width, b.column, second.width)
     and is_same_line(b.place.row - a.place.row, a.row, first.height, b.row, second.height)
-}
-
-pub spec fn comes_before(a: Place, b: Place) -> Bool {
-  a.row < b.row or a.row == b.row and a.column < b.column
 }
 
 // Whether line `a` of one tile is line `b` of the tile that's `step` further on. Neighbors overlap
