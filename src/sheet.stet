@@ -67,21 +67,28 @@ pub fn Sheet.first_reading(self, cell: Cell) -> Cell {
     if @is_same_reading(other, cell) { result == other or result.place.comes_before(other.place) }
   }
 
-  alike = @earlier_readings(cell).first_where(other => @reads_alike(other, cell))
-  if alike is some(some(first)) { first } else { cell }
+  unit = @unit_at(cell)
+  @earlier_reading(cell, other => @unit_at(other) == unit) else cell
 }
 
-// Returns the same cell in the tiles to the northwest, north, northeast and west, which is their
-// order in the grid. Each is none if that tile doesn't have the cell.
-pub fn Sheet.earlier_readings(self, cell: Cell) -> [Cell?; 4] {
+// Returns the same cell in the first of the earlier tiles whose reading of it is wanted.
+pub fn Sheet.earlier_reading(self, cell: Cell, is_wanted: pure fn(Cell) -> Bool) -> Cell? {
   proved require @has(cell)
+  claim if result is some(first) { @is_earlier_reading(first, cell) and is_wanted(first) }
   claim every other: Cell {
-    result.has(other) == (@is_same_cell(other, cell) and other.place.comes_before(cell.place))
+    if @is_earlier_reading(other, cell) and is_wanted(other) {
+      result is some(first) and (first == other or first.place.comes_before(other.place))
+    }
   }
 
-  west = @to_west(cell)
-  north = @to_north(cell) else return [none, none, none, west]
-  [@to_west(north), north, @to_east(north), west]
+  // At a corner, the tiles to the northwest and the northeast have the cell too.
+  if @to_north(cell) is some(north) {
+    if @to_west(north) is some(northwest) and is_wanted(northwest) { return northwest }
+    if is_wanted(north) { return north }
+    if @to_east(north) is some(northeast) and is_wanted(northeast) { return northeast }
+  }
+
+  if @to_west(cell) is some(west) and is_wanted(west) { west } else { none }
 }
 
 // Whether an earlier tile shows the side between these two cells, and reads both of them alike.
@@ -157,6 +164,10 @@ pub spec fn Sheet.is_same_cell(self, a: Cell, b: Cell) -> Bool {
   (first, second) = (@tile(a.place), @tile(b.place))
   is_same_line(b.place.column - a.place.column, a.column, first.width, b.column, second.width)
     and is_same_line(b.place.row - a.place.row, a.row, first.height, b.row, second.height)
+}
+
+spec fn Sheet.is_earlier_reading(self, earlier: Cell, cell: Cell) -> Bool {
+  @is_same_cell(earlier, cell) and earlier.place.comes_before(cell.place)
 }
 
 // Whether line `a` of one tile is line `b` of the tile that's `step` further on. Neighbors overlap
