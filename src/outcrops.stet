@@ -28,8 +28,7 @@ pub fn find_large(map: Sheet, found: Patches, min_area: Int) -> List<Bool> {
 }
 
 // A shared cell that one tile shows in the small patch `patch`. `first` is the small patch that has
-// it in the earliest tile. `is_counted` is false if `patch` has counted the cell in an earlier
-// tile.
+// it in the earliest tile. `is_counted` is false if `patch` has it in an earlier tile too.
 data Overlap { patch: Int, first: Int, is_counted: Bool }
 
 // Groups the patches into outcrops.
