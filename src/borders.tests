@@ -1,15 +1,12 @@
-import ./samples { misread_map, sheet_of, texts_of }
+import ./samples { PatchName, misread_map, name_in_model, name_of, sheet_of, texts_of }
 import ./speck_model
 
-// A patch's y, x and unit.
-type Name = (Int, Int, Int)
-
 // How many sides each two patches share, both ways round.
-fn sides_in(tiles: [List<Text>]) -> Map<(Name, Name), Int> {
+fn sides_in(tiles: [List<Text>]) -> Map<(PatchName, PatchName), Int> {
   map = sheet_of(tiles)
   found = patches.find(map)
-  names = found.all.map(patch => (patch.at.y / 2, patch.at.x / 2, patch.unit))
-  var sides = Map<(Name, Name), Int>()
+  names = found.all.map(name_of)
+  var sides = Map<(PatchName, PatchName), Int>()
   for patch, borders in find(map, found) {
     for border in borders {
       sides.get_or_insert((names[patch], names[border.neighbor]), 0) += border.sides
@@ -37,8 +34,8 @@ test "a side on a seam counts for both tiles if they read one of its cells diffe
 test "with any errors, patches share the sides that the model says" (seed: u64) {
   scans = misread_map(seed)
   modeled = speck_model.patches_of(scans)
-  names = modeled.map(cells => (cells[0].y, cells[0].x, cells[0].unit))
-  var expected = Map<(Name, Name), Int>()
+  names = modeled.map(cells => name_in_model(cells))
+  var expected = Map<(PatchName, PatchName), Int>()
   for patch, across in speck_model.sides_of(scans, modeled) {
     for neighbor in across { expected.increment((names[patch], names[neighbor])) }
   }

@@ -1,3 +1,5 @@
+import ./samples { grid_of }
+
 test "lays tiles out by their names, and ignores other files" {
   grid = Grid.new(["1_0.tile", "notes.txt", "00_01.tile", "0_0.tile", "1_1.tile"])
   expect grid.rows == 2 and grid.columns == 2
@@ -43,8 +45,7 @@ test "the rules for names are the same in any mix of capitals" {
 test "each pair of neighbors has one seam" {
   rows = each(1..4)
   columns = each(1..4)
-  names = List.filled_by(rows * columns, index => "{index / columns}_{index % columns}.tile")
-  seams = Grid.new(names).seams()
+  seams = grid_of(rows, columns).seams()
   expect seams.size == rows * (columns - 1) + (rows - 1) * columns
   expect Set.of(seams).size == seams.size
 }

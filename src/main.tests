@@ -4,7 +4,7 @@ import json
 import server/scenarios { CommandResult, read_file, run_command, write_file }
 import ./geometry { Point }
 import ./model
-import ./samples { misread_map, text_of }
+import ./samples { file_of, misread_map, text_of }
 
 pub const command = "map --out out.json"
 pub const header = "x,y,problem,tile,neighbor,unit_before,unit_after\n"
@@ -17,7 +17,7 @@ pub type Files = List<(Text, Text)>
 // Runs the scene with these files in map/. If two have one name, the later one is used.
 pub fn with_map(files: [(Text, Text)], scene: fn()) {
   scenarios.run(main, autostart: false, () => {
-    for (name, rows) in files { write_file("map/{name}", rows.replace("/", "\n")) }
+    for (name, rows) in files { write_file("map/{name}", file_of(rows)) }
     scene()
   })
 }

@@ -1,17 +1,13 @@
-import ./samples { misread_map, sheet_of, texts_of }
+import ./samples { Area, PatchName, misread_map, name_in_model, name_of, sheet_of, texts_of }
 import ./speck_model
 
-// The maps have at most 144 cells.
-type Area = Int where 1 <= it <= 20
-
-// The patches that count as large, as (y, x, unit), in that order.
-fn large_in(tiles: [List<Text>], min_area: Int) -> List<(Int, Int, Int)> {
+// The patches that count as large, in the order of their names.
+fn large_in(tiles: [List<Text>], min_area: Int) -> List<PatchName> {
   map = sheet_of(tiles)
   found = patches.find(map)
-  var large = List<(Int, Int, Int)>()
+  var large = List<PatchName>()
   for number, is_large in find_large(map, found, min_area) {
-    patch = found.all[number]
-    if is_large { large.push((patch.at.y / 2, patch.at.x / 2, patch.unit)) }
+    if is_large { large.push(name_of(found.all[number])) }
   }
 
   large.sorted()
@@ -40,10 +36,9 @@ test "small patches that only touch aren't measured together" {
 test "with any errors, the large patches are the model's" (seed: u64, area: Area) {
   scans = misread_map(seed)
   modeled = speck_model.patches_of(scans)
-  var expected = List<(Int, Int, Int)>()
+  var expected = List<PatchName>()
   for number, is_large in speck_model.count_as_large(modeled, area) {
-    first = modeled[number][0]
-    if is_large { expected.push((first.y, first.x, first.unit)) }
+    if is_large { expected.push(name_in_model(modeled[number])) }
   }
 
   expect large_in(texts_of(scans), area) == expected

@@ -1,39 +1,47 @@
-// Maps for the other tests to use.
+// Maps and helpers for the other tests to use.
 import random
-import ./grid { Grid, Place }
+import ./contacts
+import ./grid { Grid }
+import ./mismatches
 import ./model { Cells, Scan, Scans }
 import ./mosaic { Mosaic }
+import ./patches { Patch }
 import ./raster { Raster }
 import ./runs
 import ./sheet { Sheet }
+import ./speck_model { Reading }
 import ./workers
-import ./contacts
-import ./mismatches
 
-// Traces, stitches and places a grid of tiles, whose rows are divided by slashes or newlines.
+// Tests write a tile on one line, with slashes between its rows. Returns the text of its file.
+pub fn file_of(rows: Str) -> Text { rows.replace("/", "\n") }
+
+pub fn raster_of(rows: Str) -> Raster { raster.parse(file_of(rows)) }
+
+pub fn grid_of(rows: Int, columns: Int) -> Grid {
+  Grid.new(List.filled_by(rows * columns, index => "{index / columns}_{index % columns}.tile"))
+}
+
+// Traces, stitches and places a grid of tiles.
 pub fn mosaic_of(tiles: [List<Text>]) -> Mosaic {
-  layout = layout_of(tiles)
-  Mosaic.new(layout, workers.survey(layout, place => raster_at(tiles, place)))
+  layout = grid_of(tiles.size, tiles[0].size)
+  Mosaic.new(layout, workers.survey(layout, place => raster_of(tiles[place.row][place.column])))
 }
 
-// Packs and places such a grid.
+// Packs and places a grid of tiles.
 pub fn sheet_of(tiles: [List<Text>]) -> Sheet {
-  layout = layout_of(tiles)
-  Sheet.new(layout, layout.places().map(place => runs.pack(raster_at(tiles, place))))
+  Sheet.new(
+    grid_of(tiles.size, tiles[0].size),
+    tiles.flatten().map(rows => runs.pack(raster_of(rows))),
+  )
 }
 
-fn layout_of(tiles: [List<Text>]) -> Grid {
-  var names = List<Text>()
-  for row, strip in tiles {
-    for column in 0..strip.size { names.push("{row}_{column}.tile") }
-  }
+// The y and x of a patch's first cell, and its unit.
+pub type PatchName = (Int, Int, Int)
 
-  Grid.new(names)
-}
+pub fn name_of(patch: Patch) -> PatchName { (patch.at.y / 2, patch.at.x / 2, patch.unit) }
 
-fn raster_at(tiles: [List<Text>], place: Place) -> Raster {
-  raster.parse(tiles[place.row][place.column].replace("/", "\n"))
-}
+// The same, for one of the model's patches.
+pub fn name_in_model(cells: [Reading]) -> PatchName { (cells[0].y, cells[0].x, cells[0].unit) }
 
 pub fn text_of(cells: Cells) -> Text {
   cells.map(row => row.map(unit => "{unit}").join(" ")).join("\n")
@@ -42,6 +50,9 @@ pub fn text_of(cells: Cells) -> Text {
 pub fn texts_of(scans: Scans) -> List<List<Text>> {
   scans.map(strip => strip.map(scan => text_of(scan.cells)))
 }
+
+// A --min-area for the random maps, which have at most 144 cells.
+pub type Area = Int where 1 <= it <= 20
 
 // Each cell tends to copy a neighbor, which gives long contacts as well as specks and junctions.
 pub fn random_map(edit rng: random.Rng) -> Cells {

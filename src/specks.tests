@@ -1,10 +1,11 @@
 import random
 import ./model { Scan, Scans }
-import ./samples { cut_at_random, misread_map, random_map, sheet_of, text_of, texts_of }
+import ./samples {
+  Area, cut_at_random, misread_map, random_map, raster_of, sheet_of, text_of, texts_of,
+}
 import ./speck_model { Reading, Row }
 
-// The maps have at most 144 cells, and units from -1 to 3.
-type Area = Int where 1 <= it <= 20
+// The maps have units from -1 to 3.
 type Kept = Int where -1 <= it <= 8
 
 fn cleaned(tiles: [List<Text>], min_area: Int, kept: [Int] = []) -> Cleaned {
@@ -30,8 +31,7 @@ fn Cleaned.outcomes(self, scans: Scans) -> List<(Reading, Int)> {
 }
 
 fn becomes(before: Str, min_area: Int, after: Str) -> Bool {
-  cleaned([[before]], min_area).tile(Place { row: 0, column: 0 })
-    == raster.parse(after.replace("/", "\n"))
+  cleaned([[before]], min_area).tile(Place { row: 0, column: 0 }) == raster_of(after)
 }
 
 test "a speck has fewer cells than the smallest area" {

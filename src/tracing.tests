@@ -1,6 +1,8 @@
+import ./samples { raster_of }
+
 // Traces a tile whose rows are divided by slashes, and describes each segment in half cells.
 fn traced(rows: Str) -> List<Text> {
-  trace_segments(raster.parse(rows.replace("/", "\n"))).map(segment => {
+  trace_segments(raster_of(rows)).map(segment => {
     points = segment.points.map(point => "{point.x},{point.y}").join(" ")
     "{segment.left}|{segment.right} {name_of(segment.start)} {points} {name_of(segment.end)}"
   })

@@ -4,15 +4,11 @@ import ./contacts
 import ./mismatches
 import ./model
 import ./mosaic { Mosaic }
-import ./samples { misread_map, text_of }
+import ./samples { grid_of, misread_map, text_of }
 
 with Progress = Board.new()
 
 data Unreadable {}
-
-fn grid_of(rows: Int, columns: Int) -> Grid {
-  Grid.new(List.filled_by(rows * columns, index => "{index / columns}_{index % columns}.tile"))
-}
 
 // Every tile has a contact that crosses each of its sides.
 fn slow_tile() -> Raster {

@@ -62,6 +62,6 @@ awk 'BEGIN {
     print ""
   }
 }' > stripes/0_0.tile
-timeout 60 "$PROGRAM" stripes --out stripes.json --min-area 3 --keep 7 > list 2> summary
+timeout 60 "$PROGRAM" stripes --out stripes.json --min-area 3 > list 2> summary
 grep -qx 'stitch: 300000 specks removed' summary
 [ "$(grep -c LineString stripes.json)" -eq 0 ]
