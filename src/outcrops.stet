@@ -63,6 +63,7 @@ fn SmallPatches.overlaps(self) -> List<Overlap> {
 
   var overlaps = List<Overlap>()
   for done, place in @map.layout.places() {
+    // A tile's other cells are in no earlier tile, so its leading cells are enough to cover it.
     invariant every cell: Cell {
       if @map.has(cell) and @map.layout.index_of(cell.place) < done { @is_covered(overlaps, cell) }
     }
